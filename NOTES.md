@@ -1,0 +1,25 @@
+# Notes
+
+## Open questions about the spec
+
+- **What makes an event a replay?** SPEC.md doesn't say. Here it has an `id` line of its own that
+  isn't empty, and the same ID, type and data as an earlier event that had one too. An old ID on
+  other content is kept and reported, since a restarted server may count from 1 again.
+- **Can a replay come on the same connection as the original?** Here it can. So a server that gives
+  two identical events one ID loses the second from the stream, though the report names it.
+- **What should be requested after a connection that drops in the middle of a replay?** Here it's
+  the last ID that was received, even if that one is old, because that's what a browser sends.
+
+## Rules that must always hold
+
+1. An event that's cut off before its blank line is never delivered, and its ID is never requested.
+2. An event that merely inherits the previous ID is never discarded as a duplicate.
+3. My data comes out the same whichever legal line endings were used.
+4. I lose an event only if I already have the very same one, and I get the rest once each, in order.
+5. Each reconnection is told to request the last ID received, however many connections ago that was.
+6. A client that reads the clean stream sees each kept event with the type, data and ID that it had.
+7. My captures are never overwritten.
+
+## Other rules
+
+- Where SPEC.md is silent on the format, the WHATWG HTML standard's "Server-sent events" decides.
