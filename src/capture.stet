@@ -1,0 +1,101 @@
+// Decodes the bytes of one connection, as the WHATWG HTML standard's "Server-sent events" does.
+// Nothing here depends on earlier connections: inheriting an ID is the history's job.
+import ./line_endings
+
+pub const default_kind = "message"
+
+// `kind` is what the standard calls the event's type.
+pub data Event { kind: Text = default_kind, data: Text }
+
+// What a group of lines says, once its blank line has come. A block with no `id` line inherits the
+// previous ID, and an empty ID clears it. One with no `data` line has no event, but still sets the
+// ID.
+pub data Block { id: Text?, event: Event? }
+
+pub data NumberedBlock { first_line: Int, block: Block }
+
+pub data Capture {
+  blocks: List<NumberedBlock>,
+  cut_off_line: Int?,  // Where the block begins that never got its blank line.
+  retry_ms: Text?,     // This stays as digits, because the standard puts no limit on it.
+}
+
+type Line = event(Text) | data(Text) | id(Text) | retry(Text) | comment | ignored
+
+pub fn decode(bytes: [u8]) -> Capture {
+  lines = line_endings.split(without_byte_order_mark(bytes))
+  finished = count_through_last_blank(lines.complete)
+  unfinished = lines.complete[finished..] + [lines.fragment]
+  Capture {
+    blocks: parse_blocks(lines.complete[..finished]),
+    cut_off_line: unfinished.find_where(may_be_part_of_event).map(at => finished + at + 1),
+    retry_ms: last_retry(lines.complete),
+  }
+}
+
+fn without_byte_order_mark(bytes: [u8]) -> [u8] { bytes.strip_prefix("\u{feff}") else bytes }
+
+fn count_through_last_blank(lines: [[u8]]) -> Int {
+  if lines.find_last_where(line => line.is_empty()) is some(at) { at + 1 } else { 0 }
+}
+
+// Leaves out the blocks that say nothing, such as the comments that keep a connection alive.
+fn parse_blocks(lines: [[u8]]) -> List<NumberedBlock> {
+  var blocks = List<NumberedBlock>(), start = 0
+  for at, line in lines {
+    if not line.is_empty() { continue }
+    block = parse_block(lines[start..at])
+    if block.id is not none or block.event is not none {
+      blocks.push(NumberedBlock { first_line: start + 1, block })
+    }
+
+    start = at + 1
+  }
+
+  blocks
+}
+
+fn parse_block(lines: [[u8]]) -> Block {
+  var id: Text? = none, kind: Text = default_kind, data_lines = List<Text>()
+  for line in lines {
+    match parse_line(line) {
+      :event(value) => kind = if value.is_empty() { default_kind } else { value }
+      :data(value) => data_lines.push(value)
+      :id(value) => id = value
+      :retry(_) | :comment | :ignored => {}
+    }
+  }
+
+  if data_lines.is_empty() { return Block { id, event: none } }
+  Block { id, event: Event { kind, data: data_lines.join("\n") } }
+}
+
+fn parse_line(line: [u8]) -> Line {
+  (name, after_colon) = line.cut(':')
+  padded = after_colon else ""
+  value = padded.strip_prefix(" ") else padded
+  match name {
+    "" => :comment
+    "event" => :event(value.utf8_lossy())
+    "data" => :data(value.utf8_lossy())
+    "id" if not value.has(0) => :id(value.utf8_lossy())
+    "retry" if is_number(value) => :retry(value.utf8_lossy())
+    else => :ignored
+  }
+}
+
+fn is_number(value: [u8]) -> Bool { not value.is_empty() and value.all(byte => byte.is_digit()) }
+
+// A line that's ignored counts, since it may be the start of a name, such as "da".
+fn may_be_part_of_event(line: [u8]) -> Bool {
+  not line.is_empty() and parse_line(line) is not (:comment | :retry(_))
+}
+
+// Unlike the other fields, `retry` takes effect as soon as its own line ends.
+fn last_retry(lines: [[u8]]) -> Text? {
+  for line in reverse lines {
+    if parse_line(line) is :retry(digits) { return digits }
+  }
+
+  none
+}
