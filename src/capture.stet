@@ -1,6 +1,6 @@
 // Decodes the bytes of one connection, as the WHATWG HTML standard's "Server-sent events" does.
 // Nothing here depends on earlier connections: inheriting an ID is the history's job.
-import ./line_endings
+import ./line_endings { SentLine, has_no_ending, is_legal, lines_of, lines_read_back, wire_bytes }
 
 pub const default_kind = "message"
 
@@ -98,4 +98,43 @@ fn last_retry(lines: [[u8]]) -> Text? {
   }
 
   none
+}
+
+// Whether a capture holds these lines, and then a fragment of one more, which may be empty.
+pub spec fn holds(bytes: [u8], sent: [SentLine], fragment: [u8]) -> Bool {
+  is_legal(sent)
+    and has_no_ending(fragment)
+    and (bytes.strip_prefix("\u{feff}") else bytes) == wire_bytes(sent) + fragment
+}
+
+// Two captures of the same lines decode alike, whichever ending each line has.
+pub proof fn endings_never_matter(
+  a: [u8],
+  b: [u8],
+  in_a: [SentLine],
+  in_b: [SentLine],
+  fragment: [u8],
+) {
+  require holds(a, in_a, fragment), holds(b, in_b, fragment)
+  require in_a.map(line => line.text[..]) == in_b.map(line => line.text[..])
+  claim decode(a).blocks == decode(b).blocks
+
+  lines_read_back(in_a, fragment)
+  lines_read_back(in_b, fragment)
+}
+
+// Until another blank line has come, nothing more that a connection sends gives an event or an ID.
+pub proof fn cut_off_event_is_never_delivered(
+  before: [u8],
+  after: [u8],
+  sent: [SentLine],
+  more: [SentLine],
+  fragment: [u8],
+) {
+  require holds(before, sent, []), holds(after, sent + more, fragment)
+  require every line in more { line.text.size > 0 }
+  claim decode(after).blocks == decode(before).blocks
+
+  lines_read_back(sent, [])
+  lines_read_back(sent + more, fragment)
 }
