@@ -23,13 +23,45 @@ pub type History {
   originals: Map<Block, Place> = Map(),
   first_uses: Map<Text, Place> = Map(),
 }
+  // No event with an ID of its own is here twice.
+  claim every block in @blocks {
+    if is_identified(block) { @blocks.count(each => each == block) == 1 }
+  }
+  claim @resume.id == last_id_in(@blocks)
+  claim every block: Block {
+    @originals.has(block) == (is_identified(block) and @blocks.has(block))
+  }
 
-pub fn History.new() -> History { History {} }
+pub fn History.new() -> History {
+  claim result.blocks == [] and result.connections == []
+
+  History {}
+}
 
 pub fn History.add_connection(edit self, capture: Capture) {
+  claim @blocks == stitched(old @blocks, capture.blocks)
+
+  // Nothing that was received is missing, and what inherits its ID is kept every time it comes.
+  claim every numbered in capture.blocks { @blocks.has(numbered.block) }
+  claim inheriting(@blocks)
+    == inheriting(old @blocks) + inheriting(capture.blocks.map(numbered => numbered.block))
+
+  // This connection was to request the last ID before it, and the next is to request the last in
+  // it.
+  claim @connections.map(connection => connection.resume.id)
+    == (old @connections).map(connection => connection.resume.id) + [last_id_in(old @blocks)]
+  claim @resume.id == last_id_in(old @blocks + capture.blocks.map(numbered => numbered.block))
+
   resume = copy @resume
   var repeats = List<Repeat>()
-  for numbered in capture.blocks {
+  for at, numbered in capture.blocks {
+    invariant @blocks == stitched(old @blocks, capture.blocks[..at])
+    invariant @connections == old @connections
+    invariant every done in capture.blocks[..at] { @blocks.has(done.block) }
+    invariant inheriting(@blocks)
+      == inheriting(old @blocks) + inheriting(capture.blocks[..at].map(done => done.block))
+    invariant @resume.id == last_id_in(old @blocks + capture.blocks[..at].map(done => done.block))
+
     place = Place { connection: @connections.size + 1, line: numbered.first_line }
     if @add_block(numbered.block, place) is some(repeat) { repeats.push(repeat) }
   }
@@ -44,6 +76,10 @@ pub fn History.add_connection(edit self, capture: Capture) {
 }
 
 fn History.add_block(edit self, block: Block, place: Place) -> Repeat? {
+  claim @blocks == old @blocks + [as_kept(old @blocks, block)]
+  claim (result is some(repeat) and repeat.kind == :replay) == is_replay(old @blocks, block)
+  claim @connections == old @connections
+
   if block.id is some(id) { @resume.id = id }
   id = event_id(block) else {
     @blocks.push(block)
@@ -68,4 +104,29 @@ fn History.add_block(edit self, block: Block, place: Place) -> Repeat? {
 // Returns the ID by which a block's event can be known again. An inherited or empty one won't do.
 fn event_id(block: Block) -> Str? {
   if block.event is not none and block.id is some(id) and not id.is_empty() { id } else { none }
+}
+
+spec fn is_identified(block: Block) -> Bool {
+  block.event is not none and block.id is not none and block.id != ""
+}
+
+spec fn is_replay(earlier: [Block], block: Block) -> Bool {
+  is_identified(block) and earlier.has(block)
+}
+
+spec fn as_kept(earlier: [Block], block: Block) -> Block {
+  if is_replay(earlier, block) { Block { id: block.id, event: none } } else { block }
+}
+
+spec fn stitched(earlier: [Block], received: [NumberedBlock]) -> [Block] {
+  last = received.last() else return earlier
+  before = stitched(earlier, received[..received.size - 1])
+  before + [as_kept(before, last.block)]
+}
+
+spec fn inheriting(blocks: [Block]) -> [Block] { blocks.filter(block => block.id is none) }
+
+spec fn last_id_in(blocks: [Block]) -> Text {
+  last = blocks.last() else return ""
+  last.id else last_id_in(blocks[..blocks.size - 1])
 }
