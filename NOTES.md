@@ -23,3 +23,5 @@
 ## Other rules
 
 - Where SPEC.md is silent on the format, the WHATWG HTML standard's "Server-sent events" decides.
+- Types are compared as a client sees them, so `event: message` is the same as no `event` line.
+- A CR at the very end of a capture ends its line, although an LF might have been on its way.
