@@ -2,11 +2,14 @@
 // partial output.
 import cli
 import io
+import unix { Stderr }
 import ./capture
 import ./clean_stream
 import ./history { History }
+import ./report
 
 // Joins the server-sent events from a series of connections into one stream, without replays.
+// Reports what each connection should have requested.
 data Options {
   captures: Captures,  // what each connection received, oldest first
 }
@@ -31,5 +34,7 @@ fn main() -> u8 {
     return io.report(3, "stitch: can't write the stream: {e}")
   }
 
+  names = options.captures.map(file => file.text())
+  if Stderr.write(report.text(stitched, names)) is :failed(_) { return 3 }
   0
 }

@@ -10,13 +10,27 @@ const second =
 const clean =
   "id: 1\ndata: a\n\nid: 2\nevent: price\ndata: b\ndata: c\n\nid: 3\ndata: cut\n\ndata: cut\n\n"
 
+const expected_report = """
+  Connection 1: "first"
+    Should have requested no Last-Event-ID
+    Received 2 events: 2 kept, 0 replayed
+    Line 11: cut off before its blank line, and not delivered
+  Connection 2: "second"
+    Should have requested Last-Event-ID "2", after 3000 ms
+    Received 3 events: 2 kept, 1 replayed
+    Line 1: discarded ID "2", a replay of connection 1, line 6
+  In all, 5 events: 4 kept, 1 replayed
+  The next connection should request Last-Event-ID "3", after 3000 ms
+
+  """
+
 fn with_tool(scene: fn()) {
   scenarios.run(main, autostart: false, files: [("first", first), ("second", second)], scene)
 }
 
-test "two connections become one stream" with scenarios {
+test "two connections become one stream and a report" with scenarios {
   with_tool(() => {
-    expect run_command("first second") == CommandResult { stdout: clean }
+    expect run_command("first second") == CommandResult { stdout: clean, stderr: expected_report }
   })
 }
 

@@ -23,6 +23,7 @@ printf 'id: 1\r\ndata: a\r\n\r\nid: 2\r\ndata: b\r\n\r\n' > second
 printf 'id: 1\ndata: a\n\nid: 2\ndata: b\n\n' > expected
 expect_exit 0 "$PROGRAM" first second
 diff expected out
+expect_text err 'Should have requested Last-Event-ID "1"'
 
 cat second | expect_exit 0 "$PROGRAM" first /dev/stdin
 diff expected out

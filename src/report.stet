@@ -1,0 +1,66 @@
+// Says in words what each connection should have requested, and what it received.
+import ./history { Connection, History, Repeat, Resume }
+
+// `names` has the name of each connection's capture.
+pub fn text(stitched: History, names: [Str]) -> Text {
+  require names.size == stitched.connections.size
+
+  var report = ""
+  for at, connection in stitched.connections {
+    report.add("Connection {at + 1}: {quoted(names[at])}\n")
+    report.add("  Should have requested {request(connection.resume)}\n")
+    report.add("  Received {counts(connection.event_count, replay_count(connection))}\n")
+    for repeat in connection.repeats { report.add("  Line {repeat.line}: {finding(repeat)}\n") }
+    if connection.cut_off_line is some(line) {
+      report.add("  Line {line}: cut off before its blank line, and not delivered\n")
+    }
+  }
+
+  received = stitched.connections.sum(connection => connection.event_count)
+  report.add("In all, {counts(received, stitched.connections.sum(replay_count))}\n")
+  report.add("The next connection should request {request(stitched.resume)}\n")
+  report
+}
+
+fn request(resume: Resume) -> Text {
+  header = if resume.id.is_empty() {
+    "no Last-Event-ID"
+  } else {
+    "Last-Event-ID {quoted(resume.id)}"
+  }
+
+  if resume.retry_ms is some(delay) { "{header}, after {delay} ms" } else { header }
+}
+
+fn replay_count(connection: Connection) -> Int {
+  connection.repeats.count(repeat => repeat.kind == :replay)
+}
+
+fn counts(received: Int, replayed: Int) -> Text {
+  "{received.with_noun("event", "events")}: {received - replayed} kept, {replayed} replayed"
+}
+
+fn finding(repeat: Repeat) -> Text {
+  original = "connection {repeat.original.connection}, line {repeat.original.line}"
+  match repeat.kind {
+    :replay => "discarded ID {quoted(repeat.id)}, a replay of {original}"
+    :reused_id => "kept ID {quoted(repeat.id)}, which was on a different event at {original}"
+  }
+}
+
+// The server chooses its IDs, so one could hold codes that a terminal acts on. The result is a JSON
+// string, from which the exact ID can be recovered.
+fn quoted(untrusted: Str) -> Text {
+  var shown = "\""
+  for char in untrusted.chars {
+    if char.is_unsafe_to_print() {
+      shown.add(`\u` + Int(char).hex(4))
+      continue
+    }
+
+    if char is '"' | '\\' { shown.push('\\') }
+    shown.push_char(char)
+  }
+
+  shown + "\""
+}

@@ -1,0 +1,37 @@
+import json
+import ./capture
+
+test "a report has each request and each finding" {
+  var stitched = History()
+  stitched.add_connection(capture.decode("id: 1\ndata: a\n\nretry: 50\nid: 2\n"))
+  stitched.add_connection(capture.decode("id: 1\ndata: a\n\nid: 1\ndata: b\n\nid\n\n"))
+  stitched.add_connection(capture.decode(""))
+  expect text(stitched, ["a", "b", "c"]) == """
+    Connection 1: "a"
+      Should have requested no Last-Event-ID
+      Received 1 event: 1 kept, 0 replayed
+      Line 5: cut off before its blank line, and not delivered
+    Connection 2: "b"
+      Should have requested Last-Event-ID "1", after 50 ms
+      Received 2 events: 1 kept, 1 replayed
+      Line 1: discarded ID "1", a replay of connection 1, line 1
+      Line 4: kept ID "1", which was on a different event at connection 1, line 1
+    Connection 3: "c"
+      Should have requested no Last-Event-ID, after 50 ms
+      Received 0 events: 0 kept, 0 replayed
+    In all, 3 events: 2 kept, 1 replayed
+    The next connection should request no Last-Event-ID, after 50 ms
+
+    """
+}
+
+test quoted {
+  " é "                 => `" é "`
+  `a"b\`                => `"a\"b\\"`
+  "\u{1b}[2J\u{202e}\n" => `"\u001b[2J\u202e\u000a"`
+}
+
+test "a quoted ID is safe to show, and reads back exactly" (id: Text) {
+  expect not quoted(id).char_list().any(char => char.is_unsafe_to_print())
+  expect json.decode<Text>(quoted(id)) == id
+}
