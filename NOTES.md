@@ -25,3 +25,5 @@
 - Where SPEC.md is silent on the format, the WHATWG HTML standard's "Server-sent events" decides.
 - Types are compared as a client sees them, so `event: message` is the same as no `event` line.
 - A CR at the very end of a capture ends its line, although an LF might have been on its way.
+- Each saved output is replaced whole or not at all. The stream is written first, so it stays if the
+  report then can't be written.

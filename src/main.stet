@@ -12,11 +12,15 @@ import ./report
 // Reports what each connection should have requested.
 data Options {
   captures: Captures,  // what each connection received, oldest first
+  out: cli.File?,      // save the stream here, instead of printing it
+  report: cli.File?,   // save the report here, instead of printing it on standard error
 }
 
 type Captures = List<cli.File> where it.size > 0
 
-Options is cli.Cli { captures as "CAPTURE" }
+Options is cli.Cli {
+  captures as "CAPTURE", out as "-o --out", report as "-r --report"
+}
 
 fn read_history(captures: [cli.File]) -> History {
   var stitched = History()
@@ -27,14 +31,55 @@ fn read_history(captures: [cli.File]) -> History {
   stitched
 }
 
+// Hard links only show as the same file, and names that don't exist yet only as the same path.
+fn is_same_place(a: cli.File, b: cli.File) -> Bool {
+  io.is_same_file(a.path(), b.path())
+    or (io.is_within(a.path(), b.path()) and io.is_within(b.path(), a.path()))
+}
+
+// Says why the outputs can't be written, if one would replace a capture or the other output.
+fn output_clash(options: Options) -> LogLine? {
+  for file in options.captures {
+    if options.out is some(out) and is_same_place(out, file) {
+      return "--out is one of the captures"
+    }
+
+    if options.report is some(out) and is_same_place(out, file) {
+      return "--report is one of the captures"
+    }
+  }
+
+  if options.out is some(a) and options.report is some(b) and is_same_place(a, b) {
+    return "--out and --report are the same file"
+  }
+
+  none
+}
+
+fn write_report(out: cli.File?, text: Str) {
+  if out is some(file) { return io.save_or_print(file.path(), add => add(text)) }
+  if Stderr.write(text) is :failed(reason) { fail io.Error { path: "standard error", reason } }
+}
+
 fn main() -> u8 {
+  claim before io.save_or_print(_, _) { output_clash returned none }
+
   options = cli.read<Options>("stitch") catch e { return cli.report(e) }
   stitched = read_history(options.captures) catch e { return io.report(2, "stitch: {e}") }
-  io.with_stdout(add => clean_stream.write(stitched.blocks, add)) catch e {
+  clash = output_clash(options) catch e {
+    return io.report(3, "stitch: can't check the outputs: {e}")
+  }
+
+  if clash is some(message) { return cli.report(cli.invalid("stitch", message)) }
+
+  io.save_or_print(options.out?.path(), add => clean_stream.write(stitched.blocks, add)) catch e {
     return io.report(3, "stitch: can't write the stream: {e}")
   }
 
   names = options.captures.map(file => file.text())
-  if Stderr.write(report.text(stitched, names)) is :failed(_) { return 3 }
+  write_report(options.report, report.text(stitched, names)) catch e {
+    return io.report(3, "stitch: can't write the report: {e}")
+  }
+
   0
 }

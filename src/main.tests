@@ -1,5 +1,7 @@
 // These tests run the real main on a simulated machine.
-import server/scenarios { CommandResult, run_command, start_command }
+import server/scenarios {
+  CommandResult, check_all_or_nothing, check_concurrent, read_file, run_command, start_command,
+}
 
 const first =
   "retry: 3000\n\nid: 1\ndata: a\n\nid: 2\nevent: price\ndata: b\ndata: c\n\nid: 3\ndata: cu"
@@ -54,4 +56,45 @@ test "a reader that goes away ends the tool with 141" with scenarios {
     process.close_output()
     expect process.wait_for_exit(1m) == 141
   })
+}
+
+test "the stream and the report can be saved" with scenarios {
+  with_tool(() => {
+    expect run_command("first second -o clean -r report") == CommandResult {}
+    expect read_file("clean") == clean
+    expect read_file("report") == expected_report
+  })
+}
+
+test "an output never replaces a capture or the other output" with scenarios {
+  (arguments, message) = each(
+    ("-o ./second", "--out is one of the captures"),
+    ("-o new -r first", "--report is one of the captures"),
+    ("-o new -r ./new", "--out and --report are the same file"),
+  )
+  with_tool(() => {
+    refusal = run_command("first second {arguments}")
+    expect refusal.exit_code == 2 and refusal.stderr.contains(message)
+    expect read_file("first") == first and read_file("second") == second
+    expect read_file("new") is none
+  })
+}
+
+test "an output that can't be written is an error" with scenarios {
+  (option, name) = each(("-o", "stream"), ("-r", "report"))
+  with_tool(() => {
+    failure = run_command("first {option} missing/file")
+    expect failure.exit_code == 3 and failure.stderr.contains("can't write the {name}")
+  })
+}
+
+test "whatever fails, a saved stream is the old one or the new one" with scenarios {
+  with_tool(() => {
+    expect run_command("first -o clean").exit_code == 0
+    check_all_or_nothing("first second -o clean")
+  })
+}
+
+test "two runs that save the same file act as if one ran after the other" with scenarios {
+  with_tool(() => check_concurrent("first -o clean", "first second -o clean"))
 }

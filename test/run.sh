@@ -28,6 +28,22 @@ expect_text err 'Should have requested Last-Event-ID "1"'
 cat second | expect_exit 0 "$PROGRAM" first /dev/stdin
 diff expected out
 
+expect_exit 0 "$PROGRAM" first second --out clean --report /dev/stdout
+diff expected clean
+expect_text out 'In all, 3 events: 2 kept, 1 replayed'
+
+expect_exit 0 "$PROGRAM" first second --out /dev/null --report report
+expect_text report 'In all, 3 events: 2 kept, 1 replayed'
+
+cp first untouched
+ln -s first soft
+ln first hard
+for link in soft hard; do
+  expect_exit 2 "$PROGRAM" first second --out "$link"
+  expect_text err 'is one of the captures'
+  cmp first untouched
+done
+
 expect_exit 2 "$PROGRAM" missing
 expect_text err 'no such file or folder'
 
