@@ -1,7 +1,9 @@
 // These tests run the real main on a simulated machine.
 import server/scenarios {
   CommandResult, check_all_or_nothing, check_concurrent, read_file, run_command, start_command,
+  write_file,
 }
+import ./browser { Browser, without_replays }
 
 const first =
   "retry: 3000\n\nid: 1\ndata: a\n\nid: 2\nevent: price\ndata: b\ndata: c\n\nid: 3\ndata: cu"
@@ -97,4 +99,81 @@ test "whatever fails, a saved stream is the old one or the new one" with scenari
 
 test "two runs that save the same file act as if one ran after the other" with scenarios {
   with_tool(() => check_concurrent("first -o clean", "first second -o clean"))
+}
+
+// There are few pieces, and some are whole events, so that replays are common.
+table Piece       | text: Str {
+  first_event     | "id: 1\ndata: a\n\n"
+  second_event    | "id:2\r\ndata: a\r\ndata\r\n\r\n"
+  inheriting      | "data: a\r\r"
+  id_one          | "id: 1\n"
+  id_two          | "id: 2\r"
+  padded_id       | "id:  1\n"
+  empty_id        | "id\n"
+  id_with_nul     | "id: \u{0}\n"
+  kind            | "event: é\n"
+  plain_kind      | "event: message\n"
+  data_line       | "data:  b: c\n"
+  open_line       | "data"
+  comment         | ": ping\n"
+  retry           | "retry: 5\n"
+  byte_order_mark | "\u{feff}"
+  lf              | "\n"
+  cr              | "\r"
+}
+
+data Sample { pieces: List<Piece>, lost_bytes: LostBytes }
+type LostBytes = Int where 0 <= it <= 6
+
+fn Sample.bytes(self) -> List<u8> {
+  sent = @pieces.map(piece => piece.text).join("")
+  copy sent.bytes[..max(sent.size - @lost_bytes, 0)]
+}
+
+fn expected_request(id: Str) -> Text {
+  if id == "" { "no Last-Event-ID" } else { "Last-Event-ID \"{id}\"" }
+}
+
+fn requests_in(report_text: Str) -> List<Text> {
+  report_text.lines().filter_map(line => {
+    request = line.strip_prefix("  Should have requested ")
+      else try line.strip_prefix("The next connection should request ")
+    "{request.cut(',').0}"
+  })
+}
+
+test "a browser gets from the clean stream what it got live, less the replays" (
+  oldest: Sample,
+  later: List<Sample>,
+) with scenarios {
+  with_tool(() => {
+    var live = Browser {}, requests: List<Text> = [expected_request("")], arguments = ""
+    for at, sample in [oldest] + later {
+      write_file("{at}", sample.bytes())
+      arguments.add(" {at}")
+      live.receive(sample.bytes())
+      requests.push(expected_request(live.last_id))
+    }
+
+    run = run_command(arguments)
+    var afterward = Browser {}
+    afterward.receive(run.stdout)
+    kept = without_replays(live.deliveries)
+    expect run.exit_code == 0
+    expect afterward == Browser { last_id: live.last_id, deliveries: kept }
+    expect requests_in(run.stderr) == requests
+    expect run.stderr.contains(
+      " {kept.size} kept, {live.deliveries.size - kept.size} replayed\nThe next"
+    )
+  })
+}
+
+test "a clean stream can stand in for its captures in a later run" (a: Sample, b: Sample, c: Sample)
+    with scenarios {
+  with_tool(() => {
+    for (name, sample) in [("a", a), ("b", b), ("c", c)] { write_file(name, sample.bytes()) }
+    expect run_command("a b -o clean").exit_code == 0
+    expect run_command("clean").stdout == read_file("clean")
+    expect run_command("clean c").stdout == run_command("a b c").stdout
+  })
 }
