@@ -31,25 +31,29 @@ fn read_history(captures: [cli.File]) -> History {
   stitched
 }
 
-// Hard links only show as the same file, and names that don't exist yet only as the same path.
-fn is_same_place(a: cli.File, b: cli.File) -> Bool {
-  io.is_same_file(a.path(), b.path())
-    or (io.is_within(a.path(), b.path()) and io.is_within(b.path(), a.path()))
+// Whether saving `out` would replace `other`. Writing to a pipe or a device replaces nothing.
+fn would_replace(out: cli.File, other: cli.File) -> Bool {
+  match (io.stat(out.path()), io.stat(other.path())) {
+    (some(a), some(b)) => a.kind == :file and a.is_same_file(b)
+    (none, none) =>
+      io.is_within(out.path(), other.path()) and io.is_within(other.path(), out.path())
+    else => false
+  }
 }
 
 // Says why the outputs can't be written, if one would replace a capture or the other output.
 fn output_clash(options: Options) -> LogLine? {
   for file in options.captures {
-    if options.out is some(out) and is_same_place(out, file) {
+    if options.out is some(out) and would_replace(out, file) {
       return "--out is one of the captures"
     }
 
-    if options.report is some(out) and is_same_place(out, file) {
+    if options.report is some(out) and would_replace(out, file) {
       return "--report is one of the captures"
     }
   }
 
-  if options.out is some(a) and options.report is some(b) and is_same_place(a, b) {
+  if options.out is some(a) and options.report is some(b) and would_replace(a, b) {
     return "--out and --report are the same file"
   }
 

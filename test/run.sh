@@ -35,6 +35,13 @@ expect_text out 'In all, 3 events: 2 kept, 1 replayed'
 expect_exit 0 "$PROGRAM" first second --out /dev/null --report report
 expect_text report 'In all, 3 events: 2 kept, 1 replayed'
 
+expect_exit 0 "$PROGRAM" first second --out /dev/null --report /dev/null
+
+# This is how a shell passes <(command) and >(command).
+cat second | "$PROGRAM" first /dev/fd/3 --out /dev/fd/4 --report piped-report 3<&0 4>&1 | cat > piped
+diff expected piped
+expect_text piped-report 'In all, 3 events'
+
 cp first untouched
 ln -s first soft
 ln first hard
