@@ -37,7 +37,8 @@ fn replay_count(connection: Connection) -> Int {
 }
 
 fn counts(received: Int, replayed: Int) -> Text {
-  "{received.with_noun("event", "events")}: {received - replayed} kept, {replayed} replayed"
+  noun = if received == 1 { "event" } else { "events" }
+  "{received} {noun}: {received - replayed} kept, {replayed} replayed"
 }
 
 fn finding(repeat: Repeat) -> Text {

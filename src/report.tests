@@ -35,3 +35,5 @@ test "a quoted ID is safe to show, and reads back exactly" (id: Text) {
   expect not quoted(id).char_list().any(char => char.is_unsafe_to_print())
   expect json.decode<Text>(quoted(id)) == id
 }
+
+expect counts(3000, 1000) == "3000 events: 2000 kept, 1000 replayed"
