@@ -22,6 +22,12 @@ Options is cli.Cli {
   captures as "CAPTURE", out as "-o --out", report as "-r --report"
 }
 
+table Clash         | message: LogLine {
+  out_is_capture    | "--out is one of the captures"
+  report_is_capture | "--report is one of the captures"
+  same_outputs      | "--out and --report are the same file"
+}
+
 fn read_history(captures: [cli.File]) -> History {
   var stitched = History()
   for file in captures {
@@ -41,48 +47,38 @@ fn would_replace(out: cli.File, other: cli.File) -> Bool {
   }
 }
 
-// Says why the outputs can't be written, if one would replace a capture or the other output.
-fn output_clash(options: Options) -> LogLine? {
+fn check_outputs(options: Options) {
   for file in options.captures {
-    if options.out is some(out) and would_replace(out, file) {
-      return "--out is one of the captures"
-    }
-
-    if options.report is some(out) and would_replace(out, file) {
-      return "--report is one of the captures"
-    }
+    if options.out is some(out) and would_replace(out, file) { fail Clash.out_is_capture }
+    if options.report is some(out) and would_replace(out, file) { fail Clash.report_is_capture }
   }
 
   if options.out is some(a) and options.report is some(b) and would_replace(a, b) {
-    return "--out and --report are the same file"
+    fail Clash.same_outputs
   }
-
-  none
 }
 
-fn write_report(out: cli.File?, text: Str) {
-  if out is some(file) { return io.save_or_print(file.path(), add => add(text)) }
+fn write_outputs(options: Options, stitched: History) {
+  claim before io.save_or_print(_, _) { last check_outputs(options) returned _ }
+
+  check_outputs(options)
+  io.save_or_print(options.out?.path(), add => clean_stream.write(stitched.blocks, add))
+
+  // A link from one output to the other can only be seen once the stream's file exists.
+  check_outputs(options)
+  text = report.text(stitched, options.captures.map(file => file.text()))
+  if options.report is some(file) { return io.save_or_print(file.path(), add => add(text)) }
   if Stderr.write(text) is :failed(reason) { fail io.Error { path: "standard error", reason } }
 }
 
 fn main() -> u8 {
-  claim before io.save_or_print(_, _) { output_clash returned none }
-
   options = cli.read<Options>("stitch") catch e { return cli.report(e) }
   stitched = read_history(options.captures) catch e { return io.report(2, "stitch: {e}") }
-  clash = output_clash(options) catch e {
-    return io.report(3, "stitch: can't check the outputs: {e}")
-  }
-
-  if clash is some(message) { return cli.report(cli.invalid("stitch", message)) }
-
-  io.save_or_print(options.out?.path(), add => clean_stream.write(stitched.blocks, add)) catch e {
-    return io.report(3, "stitch: can't write the stream: {e}")
-  }
-
-  names = options.captures.map(file => file.text())
-  write_report(options.report, report.text(stitched, names)) catch e {
-    return io.report(3, "stitch: can't write the report: {e}")
+  write_outputs(options, stitched) catch e {
+    return match e {
+      Clash(clash) => cli.report(cli.invalid("stitch", clash.message))
+      io.Error(reason) => io.report(3, "stitch: can't write {reason}")
+    }
   }
 
   0

@@ -83,10 +83,11 @@ test "an output never replaces a capture or the other output" with scenarios {
 }
 
 test "an output that can't be written is an error" with scenarios {
-  (option, name) = each(("-o", "stream"), ("-r", "report"))
+  option = each("-o", "-r")
   with_tool(() => {
     failure = run_command("first {option} missing/file")
-    expect failure.exit_code == 3 and failure.stderr.contains("can't write the {name}")
+    expect failure.exit_code == 3
+    expect failure.stderr == "stitch: can't write \"missing/file\": no such file or folder\n"
   })
 }
 

@@ -51,6 +51,11 @@ for link in soft hard; do
   cmp first untouched
 done
 
+ln -s new dangling
+expect_exit 2 "$PROGRAM" first second --out new --report dangling
+expect_text err 'are the same file'
+diff expected new
+
 expect_exit 2 "$PROGRAM" missing
 expect_text err 'no such file or folder'
 
