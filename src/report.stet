@@ -55,7 +55,7 @@ fn quoted(untrusted: Str) -> Text {
   var shown = "\""
   for char in untrusted.chars {
     if char.is_unsafe_to_print() {
-      shown.add(`\u` + Int(char).hex(4))
+      shown.add(escaped(char))
       continue
     }
 
@@ -65,3 +65,12 @@ fn quoted(untrusted: Str) -> Text {
 
   shown + "\""
 }
+
+// A JSON escape has just four digits, so a character above U+FFFF takes a surrogate pair.
+fn escaped(char: Char) -> Text {
+  if Int(char) <= 0xffff { return escaped_unit(Int(char)) }
+  offset = Int(char) - 0x10000
+  escaped_unit(0xd800 + offset / 0x400) + escaped_unit(0xdc00 + offset % 0x400)
+}
+
+fn escaped_unit(unit: Int) -> Text { `\u` + unit.hex(4) }

@@ -29,9 +29,20 @@ test quoted {
   " é "                 => `" é "`
   `a"b\`                => `"a\"b\\"`
   "\u{1b}[2J\u{202e}\n" => `"\u001b[2J\u202e\u000a"`
+  "\u{10fe80}"          => `"\udbff\ude80"`
 }
 
 test "a quoted ID is safe to show, and reads back exactly" (id: Text) {
+  expect not quoted(id).char_list().any(char => char.is_unsafe_to_print())
+  expect json.decode<Text>(quoted(id)) == id
+}
+
+test "every character that has to be escaped reads back exactly" {
+  var id = ""
+  for code in 0..=0x10ffff {
+    if Char.of(u32(code)) is some(char) and char.is_unsafe_to_print() { id.push_char(char) }
+  }
+
   expect not quoted(id).char_list().any(char => char.is_unsafe_to_print())
   expect json.decode<Text>(quoted(id)) == id
 }
