@@ -4,6 +4,7 @@ import server/scenarios {
   write_file,
 }
 import ./browser { Browser, without_replays }
+import ./report_model
 
 const first =
   "retry: 3000\n\nid: 1\ndata: a\n\nid: 2\nevent: price\ndata: b\ndata: c\n\nid: 3\ndata: cu"
@@ -106,6 +107,7 @@ test "two runs that save the same file act as if one ran after the other" with s
 table Piece       | text: Str {
   first_event     | "id: 1\ndata: a\n\n"
   second_event    | "id:2\r\ndata: a\r\ndata\r\n\r\n"
+  reused_id       | "id: 1\ndata: b\n\n"
   inheriting      | "data: a\r\r"
   id_one          | "id: 1\n"
   id_two          | "id: 2\r"
@@ -114,10 +116,14 @@ table Piece       | text: Str {
   id_with_nul     | "id: \u{0}\n"
   kind            | "event: é\n"
   plain_kind      | "event: message\n"
+  empty_kind      | "event:\n"
   data_line       | "data:  b: c\n"
   open_line       | "data"
   comment         | ": ping\n"
   retry           | "retry: 5\n"
+  other_retry     | "retry:70\r"
+  bad_retry       | "retry: 1s\n"
+  empty_retry     | "retry\n"
   byte_order_mark | "\u{feff}"
   lf              | "\n"
   cr              | "\r"
@@ -131,42 +137,38 @@ fn Sample.bytes(self) -> List<u8> {
   copy sent.bytes[..max(sent.size - @lost_bytes, 0)]
 }
 
-fn expected_request(id: Str) -> Text {
-  if id == "" { "no Last-Event-ID" } else { "Last-Event-ID \"{id}\"" }
+// Runs the command on these captures, and compares all that it writes with the models.
+fn expect_as_modeled(captures: [List<u8>]) {
+  var live = Browser {}, arguments = ""
+  for at, bytes in captures {
+    write_file("{at}", bytes)
+    arguments.add(" {at}")
+    _ = live.receive(bytes)
+  }
+
+  run = run_command(arguments)
+  var afterward = Browser {}
+  expect run.exit_code == 0
+  expect afterward.receive(run.stdout).cut_off_line is none
+  expect afterward
+    == Browser { last_id: live.last_id, deliveries: without_replays(live.deliveries) }
+  expect run.stderr == report_model.expected_report(captures)
 }
 
-fn requests_in(report_text: Str) -> List<Text> {
-  report_text.lines().filter_map(line => {
-    request = line.strip_prefix("  Should have requested ")
-      else try line.strip_prefix("The next connection should request ")
-    "{request.cut(',').0}"
-  })
-}
-
-test "a browser gets from the clean stream what it got live, less the replays" (
+test "a browser gets from the clean stream what it got live, less the reported replays" (
   oldest: Sample,
   later: List<Sample>,
 ) with scenarios {
-  with_tool(() => {
-    var live = Browser {}, requests: List<Text> = [expected_request("")], arguments = ""
-    for at, sample in [oldest] + later {
-      write_file("{at}", sample.bytes())
-      arguments.add(" {at}")
-      live.receive(sample.bytes())
-      requests.push(expected_request(live.last_id))
-    }
+  with_tool(() => expect_as_modeled(([oldest] + later).map(sample => sample.bytes())))
+}
 
-    run = run_command(arguments)
-    var afterward = Browser {}
-    afterward.receive(run.stdout)
-    kept = without_replays(live.deliveries)
-    expect run.exit_code == 0
-    expect afterward == Browser { last_id: live.last_id, deliveries: kept }
-    expect requests_in(run.stderr) == requests
-    expect run.stderr.contains(
-      " {kept.size} kept, {live.deliveries.size - kept.size} replayed\nThe next"
-    )
-  })
+test "the models agree wherever a connection drops, and the next one starts over" with scenarios {
+  sent = Piece.all.map(piece => piece.text).join("")
+  with_tool(
+    () => for size in 0..=sent.size {
+      expect_as_modeled([copy sent.bytes[..size], copy sent.bytes, copy sent.bytes[size..]])
+    }
+  )
 }
 
 test "a clean stream can stand in for its captures in a later run" (a: Sample, b: Sample, c: Sample)
