@@ -107,7 +107,8 @@ pub spec fn holds(bytes: [u8], sent: [SentLine], fragment: [u8]) -> Bool {
     and (bytes.strip_prefix("\u{feff}") else bytes) == wire_bytes(sent) + fragment
 }
 
-// Two captures of the same lines decode alike, whichever ending each line has.
+// Two captures of the same lines decode alike, whichever ending each line has. That includes the
+// line numbers, the retry delay and the cut-off line.
 pub proof fn endings_never_matter(
   a: [u8],
   b: [u8],
@@ -117,7 +118,7 @@ pub proof fn endings_never_matter(
 ) {
   require holds(a, in_a, fragment), holds(b, in_b, fragment)
   require in_a.map(line => line.text[..]) == in_b.map(line => line.text[..])
-  claim decode(a).blocks == decode(b).blocks
+  claim decode(a) == decode(b)
 
   lines_read_back(in_a, fragment)
   lines_read_back(in_b, fragment)

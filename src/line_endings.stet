@@ -6,11 +6,12 @@ pub data Lines {
 }
 
 pub fn split(bytes: [u8]) -> Lines {
-  claim result.complete == lines_of(bytes)
+  claim result.complete == lines_of(bytes) and result.fragment == fragment_of(bytes)
 
   var complete = List<[u8]>(), start = 0
   while bytes[start..].find_where(byte => byte is '\n' | '\r') is some(size) {
     invariant 0 <= start <= bytes.size and complete + lines_of(bytes[start..]) == lines_of(bytes)
+    invariant fragment_of(bytes[start..]) == fragment_of(bytes)
 
     end = start + size
     complete.push(bytes[start..end])
@@ -25,6 +26,13 @@ pub spec fn lines_of(bytes: [u8]) -> [[u8]] {
   end = bytes.find_where(byte => byte is '\n' | '\r') else return []
   is_pair = bytes[end] == '\r' and end + 1 < bytes.size and bytes[end + 1] == '\n'
   [bytes[..end]] + lines_of(bytes[end + if is_pair { 2 } else { 1 }..])
+}
+
+// What follows the last of those lines.
+pub spec fn fragment_of(bytes: [u8]) -> [u8] {
+  end = bytes.find_where(byte => byte is '\n' | '\r') else return bytes
+  is_pair = bytes[end] == '\r' and end + 1 < bytes.size and bytes[end + 1] == '\n'
+  fragment_of(bytes[end + if is_pair { 2 } else { 1 }..])
 }
 
 pub type Ending = lf | cr | cr_lf
@@ -61,6 +69,7 @@ pub spec fn has_no_ending(bytes: [u8]) -> Bool {
 pub proof fn lines_read_back(sent: [SentLine], fragment: [u8]) {
   require is_legal(sent), has_no_ending(fragment)
   claim lines_of(wire_bytes(sent) + fragment) == sent.map(line => line.text[..])
+  claim fragment_of(wire_bytes(sent) + fragment) == fragment
 
   if sent.first() is some(line) {
     lines_read_back(sent[1..], fragment)
@@ -71,6 +80,7 @@ pub proof fn lines_read_back(sent: [SentLine], fragment: [u8]) {
 proof fn first_line_reads_back(line: SentLine, rest: [u8]) {
   require has_no_ending(line.text), not (line.ending == :cr and rest.first() == '\n')
   claim lines_of(line.text + ending_bytes(line.ending) + rest) == [line.text[..]] + lines_of(rest)
+  claim fragment_of(line.text + ending_bytes(line.ending) + rest) == fragment_of(rest)
 
   find_at(line.text + ending_bytes(line.ending) + rest, byte => byte is '\n' | '\r', line.text.size)
 }
