@@ -1,6 +1,7 @@
 // Decodes the bytes of one connection, as the WHATWG HTML standard's "Server-sent events" does.
 // Nothing here depends on earlier connections: inheriting an ID is the history's job.
 import ./line_endings { SentLine, has_no_ending, is_legal, lines_of, lines_read_back, wire_bytes }
+import ./standard { Group, Message, accepted_value, group_of, groups_in, kind_of, lines_in, values }
 
 pub const default_kind = "message"
 
@@ -23,9 +24,16 @@ pub data Capture {
 type Line = event(Text) | data(Text) | id(Text) | retry(Text) | comment | ignored
 
 pub fn decode(bytes: [u8]) -> Capture {
+  claim groups_of(result.blocks) == groups_in(lines_in(bytes))
+  claim result.retry_ms == values(lines_in(bytes), "retry").last()
+
   lines = line_endings.split(without_byte_order_mark(bytes))
   finished = count_through_last_blank(lines.complete)
   unfinished = lines.complete[finished..] + [lines.fragment]
+  proof standard.only_a_blank_line_dispatches(
+    lines.complete[..finished],
+    lines.complete[finished..],
+  )
   Capture {
     blocks: parse_blocks(lines.complete[..finished]),
     cut_off_line: unfinished.find_where(may_be_part_of_event).map(at => finished + at + 1),
@@ -41,8 +49,13 @@ fn count_through_last_blank(lines: [[u8]]) -> Int {
 
 // Leaves out the blocks that say nothing, such as the comments that keep a connection alive.
 fn parse_blocks(lines: [[u8]]) -> List<NumberedBlock> {
+  claim groups_of(result) == groups_in(lines)
+
   var blocks = List<NumberedBlock>(), start = 0
   for at, line in lines {
+    invariant 0 <= start <= at and lines[start..at] == standard.unfinished(lines[..at])
+    invariant groups_of(blocks) == groups_in(lines[..at])
+
     if not line.is_empty() { continue }
     block = parse_block(lines[start..at])
     if block.id is not none or block.event is not none {
@@ -56,8 +69,13 @@ fn parse_blocks(lines: [[u8]]) -> List<NumberedBlock> {
 }
 
 fn parse_block(lines: [[u8]]) -> Block {
+  claim result.group() == group_of(lines)
+
   var id: Text? = none, kind: Text = default_kind, data_lines = List<Text>()
-  for line in lines {
+  for at, line in lines {
+    invariant id == values(lines[..at], "id").last() and kind == kind_of(lines[..at])
+    invariant data_lines == values(lines[..at], "data")
+
     match parse_line(line) {
       :event(value) => kind = if value.is_empty() { default_kind } else { value }
       :data(value) => data_lines.push(value)
@@ -71,6 +89,11 @@ fn parse_block(lines: [[u8]]) -> Block {
 }
 
 fn parse_line(line: [u8]) -> Line {
+  claim accepted_value(line, "event") == if result is :event(value) { value.bytes } else { none }
+  claim accepted_value(line, "data") == if result is :data(value) { value.bytes } else { none }
+  claim accepted_value(line, "id") == if result is :id(value) { value.bytes } else { none }
+  claim accepted_value(line, "retry") == if result is :retry(value) { value.bytes } else { none }
+
   (name, after_colon) = line.cut(':')
   padded = after_colon else ""
   value = padded.strip_prefix(" ") else padded
@@ -93,11 +116,25 @@ fn may_be_part_of_event(line: [u8]) -> Bool {
 
 // Unlike the other fields, `retry` takes effect as soon as its own line ends.
 fn last_retry(lines: [[u8]]) -> Text? {
-  for line in reverse lines {
+  claim result == values(lines, "retry").last()
+
+  for at, line in reverse lines {
+    invariant values(lines[..at], "retry") == values(lines, "retry")
+
     if parse_line(line) is :retry(digits) { return digits }
   }
 
   none
+}
+
+// A block in the standard's terms.
+pub spec fn Block.group(self) -> Group {
+  event = @event else return Group { id: @id, message: none }
+  Group { id: @id, message: Message { kind: event.kind, data: event.data } }
+}
+
+pub spec fn groups_of(blocks: [NumberedBlock]) -> [Group] {
+  blocks.map(numbered => numbered.block.group())
 }
 
 // Whether a capture holds these lines, and then a fragment of one more, which may be empty.
