@@ -1,6 +1,7 @@
 // Decodes the bytes of one connection, as the WHATWG HTML standard's "Server-sent events" does.
 // Nothing here depends on earlier connections: inheriting an ID is the history's job.
 import ./line_endings { SentLine, has_no_ending, is_legal, lines_of, lines_read_back, wire_bytes }
+import ./spelling { Fields }
 import ./standard { Group, Message, accepted_value, group_of, groups_in, kind_of, lines_in, values }
 
 pub const default_kind = "message"
@@ -142,6 +143,32 @@ pub spec fn holds(bytes: [u8], sent: [SentLine], fragment: [u8]) -> Bool {
   is_legal(sent)
     and has_no_ending(fragment)
     and (bytes.strip_prefix("\u{feff}") else bytes) == wire_bytes(sent) + fragment
+}
+
+// An event that gets its blank line is delivered in its place, with the ID, type and data lines
+// that were sent, whatever comes before and after it. If it has no `id` line, it's decoded with no
+// ID.
+pub proof fn finished_event_is_delivered(
+  bytes: [u8],
+  sent: [SentLine],
+  fragment: [u8],
+  earlier: [[u8]],
+  fields: Fields,
+  later: [[u8]],
+) {
+  require holds(bytes, sent, fragment)
+  require sent.map(line => line.text[..]) == earlier + fields.lines() + [[]] + later
+  require earlier.size == 0 or earlier[earlier.size - 1].size == 0
+  require fields.are_valid(), fields.data_lines.size > 0
+  claim decode(bytes).blocks.get(groups_in(earlier).size) is some(numbered)
+    and numbered.block.id == fields.id
+    and numbered.block.event is some(event)
+    and event.kind == (fields.kind else "message")
+    and event.data == fields.data_lines.join("\n")
+
+  lines_read_back(sent, fragment)
+  spelling.fields_read_back(earlier, fields)
+  standard.groups_are_independent(earlier + fields.lines() + [[]], later)
 }
 
 // Two captures of the same lines decode alike, whichever ending each line has. That includes the

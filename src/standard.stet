@@ -68,3 +68,11 @@ pub proof fn only_a_blank_line_dispatches(lines: [[u8]], more: [[u8]]) {
 
   if more.size > 0 { only_a_blank_line_dispatches(lines, more[..more.size - 1]) }
 }
+
+pub proof fn groups_are_independent(lines: [[u8]], more: [[u8]]) {
+  require unfinished(lines).size == 0
+  claim groups_in(lines + more) == groups_in(lines) + groups_in(more)
+  claim unfinished(lines + more) == unfinished(more)
+
+  if more.size > 0 { groups_are_independent(lines, more[..more.size - 1]) }
+}
