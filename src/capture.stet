@@ -1,6 +1,7 @@
 // Decodes the bytes of one connection, as the WHATWG HTML standard's "Server-sent events" does.
 // Nothing here depends on earlier connections: inheriting an ID is the history's job.
 import ./line_endings { SentLine, has_no_ending, is_legal, lines_of, lines_read_back, wire_bytes }
+import ./round_trip { is_writable, what_is_read_is_writable }
 import ./spelling { Fields }
 import ./standard { Group, Message, accepted_value, group_of, groups_in, kind_of, lines_in, values }
 
@@ -27,6 +28,9 @@ type Line = event(Text) | data(Text) | id(Text) | retry(Text) | comment | ignore
 pub fn decode(bytes: [u8]) -> Capture {
   claim groups_of(result.blocks) == groups_in(lines_in(bytes))
   claim result.retry_ms == values(lines_in(bytes), "retry").last()
+  claim every numbered in result.blocks { is_writable(numbered.block.group()) } by {
+    what_is_read_is_writable(bytes)
+  }
 
   lines = line_endings.split(without_byte_order_mark(bytes))
   finished = count_through_last_blank(lines.complete)
