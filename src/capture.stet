@@ -138,6 +138,8 @@ pub spec fn Block.group(self) -> Group {
   Group { id: @id, message: Message { kind: event.kind, data: event.data } }
 }
 
+pub spec fn as_groups(blocks: [Block]) -> [Group] { blocks.map(block => block.group()) }
+
 pub spec fn groups_of(blocks: [NumberedBlock]) -> [Group] {
   blocks.map(numbered => numbered.block.group())
 }

@@ -1,12 +1,7 @@
 import ./capture
 
 fn rewritten(stream: Str) -> Text {
-  var written = List<u8>()
-  write(
-    capture.decode(stream).blocks.map(numbered => numbered.block),
-    piece => written.extend(piece),
-  )
-  written.utf8_lossy()
+  collected(capture.decode(stream).blocks.map(numbered => numbered.block)).utf8_lossy()
 }
 
 test rewritten {

@@ -1,0 +1,22 @@
+// What a client makes of the groups that it reads, for claims to use. None of this runs.
+import ./standard { Group, Message }
+
+// An event as a listener gets it. `id` is its own, or else the one that it inherited.
+pub spec data Delivery { id: List<u8>, has_own_id: Bool, message: Message }
+
+pub spec fn last_id(groups: [Group]) -> [u8] {
+  last = groups.last() else return []
+  last.id else last_id(groups[..groups.size - 1])
+}
+
+pub spec fn deliveries(groups: [Group]) -> [Delivery] {
+  last = groups.last() else return []
+  before = deliveries(groups[..groups.size - 1])
+  message = last.message else return before
+  before + [Delivery { id: last_id(groups), has_own_id: last.id is not none, message }]
+}
+
+// Whether a client would get the same events from both, and then resume from the same ID.
+pub spec fn look_alike(a: [Group], b: [Group]) -> Bool {
+  deliveries(a) == deliveries(b) and last_id(a) == last_id(b)
+}
