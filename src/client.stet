@@ -20,3 +20,20 @@ pub spec fn deliveries(groups: [Group]) -> [Delivery] {
 pub spec fn look_alike(a: [Group], b: [Group]) -> Bool {
   deliveries(a) == deliveries(b) and last_id(a) == last_id(b)
 }
+
+// Leaves out each event that has a nonempty ID of its own, and is just like an earlier one.
+pub spec fn without_replays(received: [Delivery]) -> [Delivery] {
+  last = received.last() else return []
+  earlier = received[..received.size - 1]
+  is_replay = last.has_own_id and last.id.size > 0 and earlier.has(last)
+  if is_replay { without_replays(earlier) } else { without_replays(earlier) + [last] }
+}
+
+// Whether a client would get from `kept` what it got live, less the replays, and resume as it did.
+pub spec fn is_stitched_from(kept: [Group], live: [Group]) -> Bool {
+  deliveries(kept) == without_replays(deliveries(live)) and last_id(kept) == last_id(live)
+}
+
+pub proof fn no_event_is_lost(received: [Delivery], delivery: Delivery) {
+  claim without_replays(received).has(delivery) == received.has(delivery)
+}

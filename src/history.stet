@@ -1,6 +1,9 @@
 // Joins connections into one history. It carries the last ID from each to the next, and leaves out
 // the events that were replayed.
-import ./capture { Block, Capture, NumberedBlock }
+import ./capture { Block, Capture, NumberedBlock, as_groups, groups_of }
+import ./client { Delivery, deliveries, is_stitched_from, last_id }
+import ./round_trip { is_writable }
+import ./standard { Group }
 
 // Connections and lines both count from 1.
 pub data Place { connection: Int, line: Int }
@@ -19,7 +22,8 @@ pub type History {
   // A replay stays here without its event, because the events after it may inherit its ID.
   pub readonly blocks: List<Block> = [],
   pub readonly connections: List<Connection> = [],
-  pub readonly resume: Resume = Resume {},  // for the next connection
+  pub readonly resume: Resume = Resume {},                         // for the next connection
+  pub readonly received: ProofOnly<List<Group>> = proof_only([]),  // all of it, replays included
   originals: Map<Block, Place> = Map(),
   first_uses: Map<Text, Place> = Map(),
 }
@@ -28,17 +32,23 @@ pub type History {
     if is_identified(block) { @blocks.count(each => each == block) == 1 }
   }
   claim @resume.id == last_id_in(@blocks)
+
+  // Each kept event has the ID that it had live, even if it inherited that from a replay.
+  claim is_stitched_from(as_groups(@blocks), @received) and @resume.id == last_id(@received)
+  claim every block in @blocks { is_writable(block.group()) }
   claim every block: Block {
     @originals.has(block) == (is_identified(block) and @blocks.has(block))
   }
 
 pub fn History.new() -> History {
-  claim result.blocks == [] and result.connections == []
+  claim result.blocks == [] and result.connections == [] and result.received == []
 
   History {}
 }
 
 pub fn History.add_connection(edit self, capture: Capture) {
+  proved require every numbered in capture.blocks { is_writable(numbered.block.group()) }
+  claim @received == old @received + groups_of(capture.blocks)
   claim @blocks == stitched(old @blocks, capture.blocks)
 
   // Nothing that was received is missing, and what inherits its ID is kept every time it comes.
@@ -56,6 +66,7 @@ pub fn History.add_connection(edit self, capture: Capture) {
   var repeats = List<Repeat>()
   for at, numbered in capture.blocks {
     invariant @blocks == stitched(old @blocks, capture.blocks[..at])
+    invariant @received == old @received + groups_of(capture.blocks[..at])
     invariant @connections == old @connections
     invariant every done in capture.blocks[..at] { @blocks.has(done.block) }
     invariant inheriting(@blocks)
@@ -76,10 +87,14 @@ pub fn History.add_connection(edit self, capture: Capture) {
 }
 
 fn History.add_block(edit self, block: Block, place: Place) -> Repeat? {
+  proved require is_writable(block.group())
+  claim @received == old @received + [block.group()]
   claim @blocks == old @blocks + [as_kept(old @blocks, block)]
   claim (result is some(repeat) and repeat.kind == :replay) == is_replay(old @blocks, block)
   claim @connections == old @connections
 
+  proof keeping_leaves_out_replays(@blocks, @received, block)
+  @received = proof_only(@received + [block.group()])
   if block.id is some(id) { @resume.id = id }
   id = event_id(block) else {
     @blocks.push(block)
@@ -129,4 +144,22 @@ spec fn inheriting(blocks: [Block]) -> [Block] { blocks.filter(block => block.id
 spec fn last_id_in(blocks: [Block]) -> Text {
   last = blocks.last() else return ""
   last.id else last_id_in(blocks[..blocks.size - 1])
+}
+
+proof fn keeping_leaves_out_replays(kept: [Block], live: [Group], block: Block) {
+  require is_stitched_from(as_groups(kept), live)
+  claim is_stitched_from(as_groups(kept + [as_kept(kept, block)]), live + [block.group()])
+
+  if block.id is some(id) and block.group().message is some(message) {
+    delivery = Delivery { id, has_own_id: true, message }
+    client.no_event_is_lost(deliveries(live), delivery)
+    kept_means_delivered(kept, block, delivery)
+  }
+}
+
+proof fn kept_means_delivered(kept: [Block], block: Block, delivery: Delivery) {
+  require delivery.has_own_id, block.group() == Group { id: delivery.id, message: delivery.message }
+  claim kept.has(block) == deliveries(as_groups(kept)).has(delivery)
+
+  if kept.size > 0 { kept_means_delivered(kept[..kept.size - 1], block, delivery) }
 }
