@@ -5,8 +5,10 @@ import io
 import unix { Stderr }
 import ./capture
 import ./clean_stream
+import ./client { last_id }
 import ./history { History }
 import ./report
+import ./standard { Group, groups_in, lines_in }
 
 // Joins the server-sent events from a series of connections into one stream, without replays.
 // Reports what each connection should have requested.
@@ -29,12 +31,43 @@ table Clash         | message: LogLine {
 }
 
 fn read_history(captures: [cli.File]) -> History {
+  // Each capture is read once, in the order given, and the history joins all that they held.
+  claim before io.read(path, _) {
+    captures.get(io.read.calls.size) is some(file) and path == file.path()
+  }
+
+  claim if succeeds { io.read.calls.size == captures.size and io.read never failed }
+  claim if succeeds { result.received == groups_sent(contents_read()) }
+
+  // Each connection is to request the last ID in the captures before its own.
+  claim if succeeds {
+    result.connections.size == captures.size and every at, connection in result.connections {
+      connection.resume.id == last_id(groups_sent(contents_read()[..at]))
+    }
+  }
+
   var stitched = History()
-  for file in captures {
+  for done, file in captures {
+    invariant io.read.calls.size == done
+      and stitched.connections.size == done
+      and io.read never failed
+    invariant stitched.received == groups_sent(contents_read())
+    invariant every at, connection in stitched.connections {
+      connection.resume.id == last_id(groups_sent(contents_read()[..at]))
+    }
+
     stitched.add_connection(capture.decode(io.read(file.path())))
   }
 
   stitched
+}
+
+spec fn contents_read() -> [[u8]] { io.read.calls.map(call => call.result else []) }
+
+// Each capture is read by itself, so a cut-off event can't run on into the next connection.
+spec fn groups_sent(contents: [[u8]]) -> [Group] {
+  last = contents.last() else return []
+  groups_sent(contents[..contents.size - 1]) + groups_in(lines_in(last))
 }
 
 // Whether saving `out` would replace `other`. Writing to a pipe or a device replaces nothing.
@@ -61,6 +94,11 @@ fn check_outputs(options: Options) {
 fn write_outputs(options: Options, stitched: History) {
   claim before io.save_or_print(_, _) { last check_outputs(options) returned _ }
 
+  // The stream and the report are both made from the whole history.
+  claim before clean_stream.write(blocks, _) { blocks == stitched.blocks }
+  claim before report.text(reported, _) { identical(reported, stitched) }
+  claim if succeeds { clean_stream.write returned _ and report.text returned _ }
+
   check_outputs(options)
   io.save_or_print(options.out?.path(), add => clean_stream.write(stitched.blocks, add))
 
@@ -72,6 +110,18 @@ fn write_outputs(options: Options, stitched: History) {
 }
 
 fn main() -> u8 {
+  // What's written is the history of the captures that the command line names.
+  claim before read_history(captures) {
+    any cli.read<Options>(_, _, _, _, _) returned options { identical(captures, options.captures) }
+  }
+
+  claim before write_outputs(options, stitched) {
+    (last read_history returned joined and identical(joined, stitched))
+      and any cli.read<Options>(_, _, _, _, _) returned given { identical(options, given) }
+  }
+
+  claim if result == 0 { write_outputs returned _ or cli.read failed _ }
+
   options = cli.read<Options>("stitch") catch e { return cli.report(e) }
   stitched = read_history(options.captures) catch e { return io.report(2, "stitch: {e}") }
   write_outputs(options, stitched) catch e {
