@@ -30,6 +30,10 @@ table Clash         | message: LogLine {
   same_outputs      | "--out and --report are the same file"
 }
 
+// No file is changed except by the two saves that `write_outputs` checks.
+claim never uses files except [files.read, io.save_or_print]
+claim never uses io.save_or_print except [write_outputs]
+
 fn read_history(captures: [cli.File]) -> History {
   // Each capture is read once, in the order given, and the history joins all that they held.
   claim before io.read(path, _) {
@@ -80,8 +84,26 @@ fn would_replace(out: cli.File, other: cli.File) -> Bool {
   }
 }
 
+spec fn was_found_apart(out: cli.File?, other: cli.File) -> Bool {
+  if out is some(file) { would_replace(file, other) returned false }
+}
+
 fn check_outputs(options: Options) {
-  for file in options.captures {
+  // No pair is skipped, and none that clashes gets through.
+  claim if succeeds {
+    every file in options.captures {
+      was_found_apart(options.out, file) and was_found_apart(options.report, file)
+    }
+  }
+
+  claim if succeeds and options.report is some(file) { was_found_apart(options.out, file) }
+  claim if fails Clash(_) { would_replace returned true }
+
+  for at, file in options.captures {
+    invariant every done in options.captures[..at] {
+      was_found_apart(options.out, done) and was_found_apart(options.report, done)
+    }
+
     if options.out is some(out) and would_replace(out, file) { fail Clash.out_is_capture }
     if options.report is some(out) and would_replace(out, file) { fail Clash.report_is_capture }
   }
@@ -93,6 +115,9 @@ fn check_outputs(options: Options) {
 
 fn write_outputs(options: Options, stitched: History) {
   claim before io.save_or_print(_, _) { last check_outputs(options) returned _ }
+  claim before io.save_or_print(path, _) {
+    path == options.out?.path() or path == options.report?.path()
+  }
 
   // The stream and the report are both made from the whole history.
   claim before clean_stream.write(blocks, _) { blocks == stitched.blocks }

@@ -45,10 +45,15 @@ expect_text piped-report 'In all, 3 events'
 cp first untouched
 ln -s first soft
 ln first hard
-for link in soft hard; do
-  expect_exit 2 "$PROGRAM" first second --out "$link"
-  expect_text err 'is one of the captures'
-  cmp first untouched
+ln -s . here
+for link in soft hard here/first; do
+  for option in --out --report; do
+    expect_exit 2 "$PROGRAM" first second "$option" "$link"
+    expect_text err 'is one of the captures'
+    expect_exit 2 "$PROGRAM" second "$link" "$option" first
+    expect_text err 'is one of the captures'
+    cmp first untouched
+  done
 done
 
 ln -s new dangling
