@@ -1,6 +1,7 @@
 // Writes a history as server-sent events again, in one fixed spelling.
 import ./capture { Block, Event, as_groups, default_kind }
-import ./client { last_id, look_alike }
+import ./client { is_stitched_from, last_id, look_alike }
+import ./history { History }
 import ./round_trip { group_bytes, is_writable, stream_of, stream_reads_back, with_lf }
 import ./spelling { field_line, field_lines }
 import ./standard { Group, groups_in, lines_in }
@@ -48,6 +49,11 @@ pub fn collected(blocks: [Block]) -> List<u8> {
   proof cleaning_loses_nothing(as_groups(blocks))
   proof stream_reads_back(cleaned(as_groups(blocks)))
   stream
+}
+
+// A client gets from the clean stream what it got live, less the replays, and resumes as it did.
+pub proof fn clean_stream_is_faithful(stitched: History) {
+  claim is_stitched_from(groups_in(lines_in(collected(stitched.blocks))), stitched.received)
 }
 
 type Writer { written_id: Str = "", unwritten_id: Str? = none }
