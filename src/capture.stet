@@ -59,6 +59,8 @@ fn parse_blocks(lines: [[u8]]) -> List<NumberedBlock> {
   var blocks = List<NumberedBlock>(), start = 0
   for at, line in lines {
     invariant 0 <= start <= at and lines[start..at] == standard.unfinished(lines[..at])
+
+    // Each group that has had its blank line is here, in order.
     invariant groups_of(blocks) == groups_in(lines[..at])
 
     if not line.is_empty() { continue }
@@ -123,9 +125,7 @@ fn may_be_part_of_event(line: [u8]) -> Bool {
 fn last_retry(lines: [[u8]]) -> Text? {
   claim result == values(lines, "retry").last()
 
-  for at, line in reverse lines {
-    invariant values(lines[..at], "retry") == values(lines, "retry")
-
+  for line in reverse lines {
     if parse_line(line) is :retry(digits) { return digits }
   }
 

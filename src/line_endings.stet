@@ -81,6 +81,4 @@ proof fn first_line_reads_back(line: SentLine, rest: [u8]) {
   require has_no_ending(line.text), not (line.ending == :cr and rest.first() == '\n')
   claim lines_of(line.text + ending_bytes(line.ending) + rest) == [line.text[..]] + lines_of(rest)
   claim fragment_of(line.text + ending_bytes(line.ending) + rest) == fragment_of(rest)
-
-  find_at(line.text + ending_bytes(line.ending) + rest, byte => byte is '\n' | '\r', line.text.size)
 }

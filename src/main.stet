@@ -99,11 +99,7 @@ fn check_outputs(options: Options) {
   claim if succeeds and options.report is some(file) { was_found_apart(options.out, file) }
   claim if fails Clash(_) { would_replace returned true }
 
-  for at, file in options.captures {
-    invariant every done in options.captures[..at] {
-      was_found_apart(options.out, done) and was_found_apart(options.report, done)
-    }
-
+  for file in options.captures {
     if options.out is some(out) and would_replace(out, file) { fail Clash.out_is_capture }
     if options.report is some(out) and would_replace(out, file) { fail Clash.report_is_capture }
   }

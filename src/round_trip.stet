@@ -79,11 +79,7 @@ proof fn parts_are_lines(text: [u8]) {
   claim every line in text.parts('\n') { is_one_line(line) }
 
   end = text.find_or_end('\n')
-  if end < text.size {
-    utf8_part(text, 0, end)
-    utf8_part(text, end + 1, text.size)
-    parts_are_lines(text[end + 1..])
-  }
+  if end < text.size { parts_are_lines(text[end + 1..]) }
 }
 
 proof fn lf_lines_read_back(lines: [[u8]]) {
@@ -93,7 +89,6 @@ proof fn lf_lines_read_back(lines: [[u8]]) {
   if lines.first() is some(line) {
     lf_lines_read_back(lines[1..])
     prove with_lf(lines) == line + "\n" + with_lf(lines[1..])
-    find_at(with_lf(lines), byte => byte is '\n' | '\r', line.size)
   }
 }
 
@@ -116,6 +111,8 @@ proof fn groups_are_writable(lines: [[u8]]) {
   if lines.size > 0 {
     before = lines[..lines.size - 1]
     groups_are_writable(before)
+
+    // A blank line makes a group from the values of these three fields.
     values_are_lines(unfinished(before), "id")
     values_are_lines(unfinished(before), "event")
     values_are_lines(unfinished(before), "data")
@@ -132,6 +129,7 @@ proof fn values_are_lines(lines: [[u8]], name: [u8]) {
   if lines.last() is some(last) {
     values_are_lines(lines[..lines.size - 1], name)
     if field_value(last, name) is some(value) {
+      // Repairing invalid UTF-8 brings in none of the bytes that a value mustn't hold.
       repair_adds_no_ascii(value, 0)
       repair_adds_no_ascii(value, '\n')
       repair_adds_no_ascii(value, '\r')
@@ -157,7 +155,5 @@ proof fn joined_lines_are_text(lines: [[u8]]) {
   if lines.size > 1 {
     before = lines[..lines.size - 1]
     joined_lines_are_text(before)
-    utf8_join(before.join("\n"), "\n")
-    utf8_join(before.join("\n") + "\n", lines[lines.size - 1])
   }
 }

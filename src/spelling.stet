@@ -52,6 +52,7 @@ proof fn group_reads_back(fields: Fields) {
   require fields.are_valid()
   claim group_of(fields.lines()) == fields.group()
 
+  // A group depends on these three fields alone.
   field_reads_back(fields, "id")
   field_reads_back(fields, "event")
   field_reads_back(fields, "data")
@@ -71,6 +72,8 @@ proof fn field_reads_back(fields: Fields, name: [u8]) {
     }
 
   id_lines = field_lines("id", listed(fields.id))
+
+  // Each run of lines gives values to its own field, and to no other.
   values_read_back([], "id", listed(fields.id), name)
   values_read_back(id_lines, "event", listed(fields.kind), name)
   values_read_back(
