@@ -25,5 +25,10 @@
 - Where SPEC.md is silent on the format, the WHATWG HTML standard's "Server-sent events" decides.
 - Types are compared as a client sees them, so `event: message` is the same as no `event` line.
 - A CR at the very end of a capture ends its line, although an LF might have been on its way.
+- The report numbers an event by the first line of its group, even if that's a comment. It numbers a
+  cut-off event by its first line that's neither a comment nor a valid `retry`. If there's no such
+  line, nothing was cut off.
+- A reused ID is traced to the first event that had it as its own.
+- The report shows IDs and file names as JSON strings, with what's unsafe on a terminal escaped.
 - Each saved output is replaced whole or not at all. The stream is written first, so it stays if the
   report then can't be written.

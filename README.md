@@ -34,25 +34,56 @@ capture that can't be read, and 3 if an output can't be written.
   replay, since nothing shows whether it's old or new.
 - **The clean stream** has LF endings, and no comments or `retry` lines. The report has the delay.
   A block with only an `id` appears where a later event, or the next connection, depends on that ID.
-  So a clean stream can stand in for its captures in a later run.
+  So a clean stream can stand in for its captures in a later run, if it's named first.
 - **The history is held in memory,** which takes about eight times the captures' size for short
   events. A day at ten events a second (60 MB) takes about a second and 500 MB.
 
 ## What's proved
 
+The proofs go by a statement of the WHATWG format in src/standard.stet, and of a client in
+src/client.stet. Neither shares code with the decoder or the writer.
+
+**Decoding**
+- Any capture decodes to just the events, IDs and retry delay that the format gives it.
+- An event that gets its blank line is delivered in its place, with the ID, type and data lines that
+  were sent. If it has no `id` line, it's decoded as having none.
 - Until a blank line comes, nothing more that a connection sends gives an event or an ID.
-- The same lines decode to the same events and IDs with any legal mix of LF, CR and CR LF.
+- The same lines decode alike with any legal mix of LF, CR and CR LF, down to the line numbers, the
+  retry delay and the cut-off line.
+
+**Joining**
+- Every capture on the command line is read once and joined, in the order given.
 - The history keeps every decoded event in order, apart from replays. An event that inherits its ID
   is kept every time, and no event with a nonempty ID of its own is kept twice.
-- The ID that the history records for each connection to request is the last one decoded before it.
+- The ID that the history records for each connection to request is the last one in the captures
+  before it, and so is the one for the next connection.
+
+**Writing**
+- A client that reads the writer's bytes gets the events that it would have got from the captures,
+  less the replays. Each has the type, data and ID that it had, even an inherited one, and the
+  client ends with the same last ID.
+- The writer and the report are given that whole history, and a run whose command line is accepted
+  exits with 0 only if both have finished.
+- No file is saved but `--out` and `--report`, and each only after the check below has passed.
+
+**Where the proofs stop.** They end at the bytes that the writer hands on, and at the history that
+the report is made from. They trust Stet's library to read the command line, read and save files,
+and repair invalid UTF-8. They say nothing of a run that runs out of memory.
 
 ## What's checked at run time
 
 Before each output is written, the command checks that neither `--out` nor `--report` would replace
-a capture or the other. It can't protect a capture from the shell's own `>`.
+a capture or the other. It's proved that no pair is skipped, but telling whether two names are one
+file is only tested. It can't see the shell's own `>`, so that can still overwrite a capture, and
+`--report f > f` loses the stream.
 
 ## What's only tested
 
-Reading the fields of an event, the retry delay, reused IDs, line numbers, and writing the stream and
-the report. The tests compare the whole command with a separate model of a browser on generated
-captures, cut the power while it saves, and run a day of traffic through the built program.
+- **The report's text:** the IDs as they're printed, the counts, the lists of replays and reused
+  IDs, which lines are named, and carrying the retry delay across connections.
+- **That the writer's bytes reach the file or standard output,** and that a save is all or nothing.
+- **That a clean stream can stand in for its captures.**
+
+The tests compare the stream with a separate model of a browser, and the whole report with a model
+of its own, on generated captures and on a sample that's cut at every byte. They also cut the power
+while the command saves, and run a day of traffic through the built program.
