@@ -61,6 +61,11 @@ expect_exit 2 "$PROGRAM" first second --out new --report dangling
 expect_text err 'are the same file'
 diff expected new
 
+# The shell can also send an output to a capture, or to the other output's file.
+expect_exit 2 sh -c '"$PROGRAM" first second >> first'
+cmp first untouched
+expect_exit 2 sh -c '"$PROGRAM" first second --report both > both'
+
 expect_exit 2 "$PROGRAM" missing
 expect_text err 'no such file or folder'
 
