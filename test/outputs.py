@@ -1,0 +1,103 @@
+#!/usr/bin/env python3
+"""Has the built program, $PROGRAM, send each output to each kind of file, by each route.
+
+A run has to deliver both outputs whole, or be refused, and in neither case write one to a capture.
+"""
+import itertools
+import os
+import subprocess
+import tempfile
+from collections import namedtuple
+from pathlib import Path
+
+CAPTURE = "id: 1\ndata: a\n\nid: 2\ndata: cu"
+STREAM = "id: 1\ndata: a\n\n"
+REPORT = """\
+Connection 1: "capture"
+  Should have requested no Last-Event-ID
+  Received 1 event: 1 kept, 0 replayed
+  Line 4: cut off before its blank line, and not delivered
+In all, 1 event: 1 kept, 0 replayed
+The next connection should request Last-Event-ID "1"
+"""
+
+# Each name, and the file that it leads to.
+FILES = {
+    "capture": "capture", "soft": "capture", "hard": "capture",
+    "old": "old", "to-old": "old", "new": "new",
+}
+
+# `shell` is how the shell opens the file for a printed output, and None for a saved one.
+Route = namedtuple("Route", "words shell")
+
+
+def routes(option, device, descriptor):
+    yield Route(f"{option} {{}}", None)
+    for words in ("", f"{option} {device}", f"{option} /dev/fd/{descriptor}"):
+        for shell in (">", ">>"):
+            yield Route(f"{words} {descriptor}{shell} {{}}", shell)
+
+
+def run(words):
+    """Returns the exit code, and what each file then holds."""
+    with tempfile.TemporaryDirectory(dir=".") as name:
+        folder = Path(name)
+        (folder / "capture").write_text(CAPTURE)
+        (folder / "old").write_text("old\n")
+        (folder / "soft").symlink_to("capture")
+        (folder / "to-old").symlink_to("old")
+        os.link(folder / "capture", folder / "hard")
+        command = f'"$PROGRAM" capture {words}'
+        done = subprocess.run(command, shell=True, cwd=folder, capture_output=True, timeout=50)
+        files = [folder / file for file in FILES.values()]
+        return done.returncode, {file.name: file.read_text() for file in files if file.exists()}
+
+
+def check(stream_route, stream_name, report_route, report_name):
+    stream_file, report_file = FILES[stream_name], FILES[report_name]
+    outputs = [(stream_route, stream_file, STREAM), (report_route, report_file, REPORT)]
+    expected = {"capture": CAPTURE, "old": "old\n"}
+    for route, file, _ in outputs:
+        if route.shell:
+            expected[file] = expected.get(file, "") if route.shell == ">>" else ""
+
+    refusal = None
+    if stream_file == "capture":
+        refusal = "the stream's file is one of the captures"
+    elif report_file == "capture":
+        refusal = "the report's file is one of the captures"
+    elif stream_file == report_file and not (stream_route.shell and report_route.shell):
+        refusal = "the stream and the report are the same file"
+
+    if not refusal:
+        for route, file, text in outputs:
+            expected[file] = (expected[file] if route.shell else "") + text
+    elif report_route.shell:
+        expected[report_file] += f"stitch: {refusal} (see --help)\n"
+
+    words = f"{stream_route.words.format(stream_name)} {report_route.words.format(report_name)}"
+    outcome = run(words)
+    return [] if outcome == (2 if refusal else 0, expected) else [f"{words} gave {outcome}"]
+
+
+cases = list(
+    itertools.product(
+        routes("--out", "/dev/stdout", 1), FILES, routes("--report", "/dev/stderr", 2), FILES
+    )
+)
+wrong = [message for case in cases for message in check(*case)]
+assert not wrong, f"{len(wrong)} of {len(cases)} runs were wrong. The first: {wrong[0]}"
+
+for words in (
+    "> new 2>&1",
+    "--out /dev/stdout > new 2>&1",
+    "--report /dev/stdout > new",
+    "--out /dev/stderr 2> new",
+    "--out /dev/stderr --report /dev/stdout > new 2> new",
+):
+    assert run(words) == (0, {"capture": CAPTURE, "old": "old\n", "new": STREAM + REPORT}), words
+
+# A standard stream that carries neither output may go anywhere.
+assert run("--out new --report old >> capture 2> new") == (
+    0, {"capture": CAPTURE, "old": REPORT, "new": STREAM}
+)
