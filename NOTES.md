@@ -18,7 +18,7 @@
 4. I lose an event only if I already have the very same one, and I get the rest once each, in order.
 5. Each reconnection is told to request the last ID received, however many connections ago that was.
 6. A client that reads the clean stream sees each kept event with the type, data and ID that it had.
-7. My captures are never overwritten.
+7. Neither output is ever written to one of my captures, or over the other.
 
 ## Other rules
 
@@ -30,5 +30,7 @@
   line, nothing was cut off.
 - A reused ID is traced to the first event that had it as its own.
 - The report shows IDs and file names as JSON strings, with what's unsafe on a terminal escaped.
+- If both outputs are printed to one file, the report follows the stream. An output that's named
+  /dev/stdout, /dev/stderr, /dev/fd/1 or /dev/fd/2 counts as printed.
 - Each saved output is replaced whole or not at all. The stream is written first, so it stays if the
   report then can't be written.

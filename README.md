@@ -72,10 +72,13 @@ and repair invalid UTF-8. They say nothing of a run that runs out of memory.
 
 ## What's checked at run time
 
-Before each output is written, the command checks that neither `--out` nor `--report` would replace
-a capture or the other. It's proved that no pair is skipped, but telling whether two names are one
-file is only tested. It can't see the shell's own `>`, so that can still overwrite a capture, and
-`--report f > f` loses the stream.
+Before each output is written, the command checks that neither would go to a capture or replace the
+other, whether an option names its file or the shell redirects it. It's proved that no pair is
+skipped, but telling whether two names are one file is only tested, and only on Linux.
+
+The shell's `>` empties its file before the command starts. So `stitch all new > all` is refused too
+late to save `all`, where `--out all` is refused in time. An error message goes to standard error,
+even if that leads to a capture.
 
 ## What's only tested
 

@@ -24,10 +24,21 @@ Options is cli.Cli {
   captures as "CAPTURE", out as "-o --out", report as "-r --report"
 }
 
+// These name a printed output too, because the shell may have sent it to any file.
+fn Options.stream_path(self) -> Path { @out?.path() else "/dev/stdout" }
+fn Options.report_path(self) -> Path { @report?.path() else "/dev/stderr" }
+
+fn Options.prints_both(self) -> Bool { is_printed(@out) and is_printed(@report) }
+
+fn is_printed(output: cli.File?) -> Bool {
+  file = output else return true
+  file.text() is "/dev/stdout" | "/dev/stderr" | "/dev/fd/1" | "/dev/fd/2"
+}
+
 table Clash         | message: LogLine {
-  out_is_capture    | "--out is one of the captures"
-  report_is_capture | "--report is one of the captures"
-  same_outputs      | "--out and --report are the same file"
+  stream_is_capture | "the stream's file is one of the captures"
+  report_is_capture | "the report's file is one of the captures"
+  same_outputs      | "the stream and the report are the same file"
 }
 
 // No file is changed except by the two saves that `write_outputs` checks.
@@ -74,37 +85,38 @@ spec fn groups_sent(contents: [[u8]]) -> [Group] {
   groups_sent(contents[..contents.size - 1]) + groups_in(lines_in(last))
 }
 
-// Whether saving `out` would replace `other`. Writing to a pipe or a device replaces nothing.
-fn would_replace(out: cli.File, other: cli.File) -> Bool {
-  match (io.stat(out.path()), io.stat(other.path())) {
-    (some(a), some(b)) => a.kind == :file and a.is_same_file(b)
-    (none, none) =>
-      io.is_within(out.path(), other.path()) and io.is_within(other.path(), out.path())
+// A pipe or a device doesn't count, since writing to one changes nothing that's stored.
+fn is_one_file(a: Path, b: Path) -> Bool {
+  match (io.stat(a), io.stat(b)) {
+    (some(first), some(second)) => first.kind == :file and first.is_same_file(second)
+    (none, none) => io.is_within(a, b) and io.is_within(b, a)
     else => false
   }
 }
 
-spec fn was_found_apart(out: cli.File?, other: cli.File) -> Bool {
-  if out is some(file) { would_replace(file, other) returned false }
-}
+spec fn was_found_apart(a: Path, b: Path) -> Bool { is_one_file(a, b) returned false }
 
 fn check_outputs(options: Options) {
   // No pair is skipped, and none that clashes gets through.
   claim if succeeds {
     every file in options.captures {
-      was_found_apart(options.out, file) and was_found_apart(options.report, file)
+      was_found_apart(options.stream_path(), file.path())
+        and was_found_apart(options.report_path(), file.path())
     }
   }
 
-  claim if succeeds and options.report is some(file) { was_found_apart(options.out, file) }
-  claim if fails Clash(_) { would_replace returned true }
-
-  for file in options.captures {
-    if options.out is some(out) and would_replace(out, file) { fail Clash.out_is_capture }
-    if options.report is some(out) and would_replace(out, file) { fail Clash.report_is_capture }
+  claim if succeeds and not options.prints_both() {
+    was_found_apart(options.stream_path(), options.report_path())
   }
 
-  if options.out is some(a) and options.report is some(b) and would_replace(a, b) {
+  claim if fails Clash(_) { is_one_file returned true }
+
+  for file in options.captures {
+    if is_one_file(options.stream_path(), file.path()) { fail Clash.stream_is_capture }
+    if is_one_file(options.report_path(), file.path()) { fail Clash.report_is_capture }
+  }
+
+  if not options.prints_both() and is_one_file(options.stream_path(), options.report_path()) {
     fail Clash.same_outputs
   }
 }
@@ -126,6 +138,12 @@ fn write_outputs(options: Options, stitched: History) {
   // A link from one output to the other can only be seen once the stream's file exists.
   check_outputs(options)
   text = report.text(stitched, options.captures.map(file => file.text()))
+
+  // After `> f 2> f` each standard stream starts at the top of f, so only one of them can be used.
+  if options.prints_both() and is_one_file(options.stream_path(), options.report_path()) {
+    return io.save_or_print(options.out?.path(), add => add(text))
+  }
+
   if options.report is some(file) { return io.save_or_print(file.path(), add => add(text)) }
   if Stderr.write(text) is :failed(reason) { fail io.Error { path: "standard error", reason } }
 }

@@ -71,9 +71,9 @@ test "the stream and the report can be saved" with scenarios {
 
 test "an output never replaces a capture or the other output" with scenarios {
   (arguments, message) = each(
-    ("-o ./second", "--out is one of the captures"),
-    ("-o new -r first", "--report is one of the captures"),
-    ("-o new -r ./new", "--out and --report are the same file"),
+    ("-o ./second", "the stream's file is one of the captures"),
+    ("-o new -r first", "the report's file is one of the captures"),
+    ("-o new -r ./new", "the stream and the report are the same file"),
   )
   with_tool(() => {
     refusal = run_command("first second {arguments}")
