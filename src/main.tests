@@ -180,3 +180,13 @@ test "a clean stream can stand in for its captures in a later run" (a: Sample, b
     expect run_command("clean c").stdout == run_command("a b c").stdout
   })
 }
+
+test "a clean stream clears the ID of a capture before it, if its own captures did" with scenarios {
+  with_tool(() => {
+    write_file("reset", "id\n\ndata: z\n\n")
+    expect run_command("reset -o clean").exit_code == 0
+    run = run_command("second clean")
+    expect run.stdout == run_command("second reset").stdout
+    expect run.stderr.ends_with("The next connection should request no Last-Event-ID\n")
+  })
+}
