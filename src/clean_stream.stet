@@ -27,8 +27,11 @@ pub fn write<E>(blocks: [Block], add: fn([u8]) fails E) {
 pub fn collected(blocks: [Block]) -> List<u8> {
   proved require every block in blocks { is_writable(block.group()) }
 
-  // A client that reads this gets the same events, each with the type, data and ID that it had.
-  claim look_alike(groups_in(lines_in(result)), as_groups(blocks))
+  // A client that reads this gets the same events, each with the type, data and ID that it had,
+  // whatever it has read before.
+  claim every earlier: List<Group> {
+    look_alike(earlier + groups_in(lines_in(result)), earlier + as_groups(blocks))
+  }
 
   var stream = List<u8>()
   spec var pieces = 0

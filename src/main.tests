@@ -178,6 +178,8 @@ test "a clean stream can stand in for its captures in a later run" (a: Sample, b
     expect run_command("a b -o clean").exit_code == 0
     expect run_command("clean").stdout == read_file("clean")
     expect run_command("clean c").stdout == run_command("a b c").stdout
+    expect run_command("first clean c").stdout == run_command("first a b c").stdout
+    expect run_command("c clean").stdout == run_command("c a b").stdout
   })
 }
 
