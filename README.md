@@ -34,7 +34,8 @@ capture that can't be read, and 3 if an output can't be written.
   replay, since nothing shows whether it's old or new.
 - **The clean stream** has LF endings, and no comments or `retry` lines. The report has the delay.
   A block with only an `id` appears where a later event, or the next connection, depends on that ID.
-  So a clean stream can stand in for its captures in a later run, if it's named first.
+  So a clean stream can stand in for its captures anywhere in a later run, which writes the same
+  stream. That run's report lacks their replays, cut-off events and retry delay.
 - **The history is held in memory,** which takes about eight times the captures' size for short
   events. A day at ten events a second (60 MB) takes about a second and 500 MB.
 

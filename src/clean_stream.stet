@@ -31,6 +31,8 @@ pub fn collected(blocks: [Block]) -> List<u8> {
   // whatever it has read before.
   claim every earlier: List<Group> {
     look_alike(earlier + groups_in(lines_in(result)), earlier + as_groups(blocks))
+  } by {
+    cleaning_loses_nothing(earlier, as_groups(blocks))
   }
 
   var stream = List<u8>()
@@ -49,7 +51,7 @@ pub fn collected(blocks: [Block]) -> List<u8> {
     spec pieces += 1
   })
 
-  proof cleaning_loses_nothing(as_groups(blocks))
+  proof cleaned_groups_are_writable(as_groups(blocks))
   proof stream_reads_back(cleaned(as_groups(blocks)))
   stream
 }
@@ -59,7 +61,8 @@ pub proof fn clean_stream_is_faithful(stitched: History) {
   claim is_stitched_from(groups_in(lines_in(collected(stitched.blocks))), stitched.received)
 }
 
-type Writer { written_id: Str = "", unwritten_id: Str? = none }
+// Until an ID has been written, a reader may have any, from a stream that it read earlier.
+type Writer { written_id: Str? = none, unwritten_id: Str? = none }
 
 // Adds nothing yet for a block that has no event.
 fn Writer.add_block(edit self, edit text: Text, block: Block) {
@@ -120,31 +123,51 @@ fn add_field(edit text: Text, name: Str, value: Str) {
 }
 
 spec fn Writer.is_after(self, done: [Group]) -> Bool {
-  @written_id == last_id(needed(done))
-    and (@unwritten_id else @written_id) == last_id(done)
-    and @unwritten_id != @written_id
+  @written_id == id_set_by(needed(done))
+    and (@unwritten_id else @written_id) == id_set_by(done)
+    and (@unwritten_id is none or @unwritten_id != @written_id)
 }
 
 // The groups that the clean stream has.
-spec fn cleaned(groups: [Group]) -> [Group] { with_id(needed(groups), last_id(groups)) }
+spec fn cleaned(groups: [Group]) -> [Group] { with_id(needed(groups), id_set_by(groups)) }
 
 // The events, each after the ID that it inherits.
 spec fn needed(groups: [Group]) -> [Group] {
   last = groups.last() else return []
   before = needed(groups[..groups.size - 1])
   if last.message is none { return before }
-  (if last.id is none { with_id(before, last_id(groups)) } else { before }) + [last]
+  (if last.id is none { with_id(before, id_set_by(groups)) } else { before }) + [last]
 }
 
-spec fn with_id(groups: [Group], id: [u8]) -> [Group] {
-  if last_id(groups) == id { groups } else { groups + [Group { id, message: none }] }
+spec fn with_id(groups: [Group], id: [u8]?) -> [Group] {
+  if id_set_by(groups) == id { groups } else { groups + [Group { id, message: none }] }
 }
 
-proof fn cleaning_loses_nothing(groups: [Group]) {
+// This is none if the groups leave a reader with the ID that it had.
+spec fn id_set_by(groups: [Group]) -> [u8]? {
+  last = try groups.last()
+  last.id else id_set_by(groups[..groups.size - 1])
+}
+
+proof fn cleaning_loses_nothing(earlier: [Group], groups: [Group]) {
+  claim look_alike(earlier + cleaned(groups), earlier + groups)
+  claim id_set_by(cleaned(groups)) == id_set_by(groups)
+
+  if groups.size > 0 { cleaning_loses_nothing(earlier, groups[..groups.size - 1]) }
+  id_is_set_or_carried(earlier, groups)
+  id_is_set_or_carried(earlier, cleaned(groups))
+}
+
+proof fn id_is_set_or_carried(earlier: [Group], groups: [Group]) {
+  claim last_id(earlier + groups) == (id_set_by(groups) else last_id(earlier))
+
+  if groups.size > 0 { id_is_set_or_carried(earlier, groups[..groups.size - 1]) }
+}
+
+proof fn cleaned_groups_are_writable(groups: [Group]) {
   require every group in groups { is_writable(group) }
-  claim look_alike(cleaned(groups), groups)
   claim every group in cleaned(groups) { is_writable(group) }
-  claim is_writable(Group { id: last_id(groups), message: none })
+  claim if id_set_by(groups) is some(id) { is_writable(Group { id, message: none }) }
 
-  if groups.size > 0 { cleaning_loses_nothing(groups[..groups.size - 1]) }
+  if groups.size > 0 { cleaned_groups_are_writable(groups[..groups.size - 1]) }
 }

@@ -17,4 +17,5 @@ test "an ID with no event is written only where something depends on it" {
   expect rewritten("id: 1\n\nid: 2\ndata: a\n\n") == "id: 2\ndata: a\n\n"
   expect rewritten("id: 2\ndata: a\n\nid: 1\n\nid: 2\n\n") == "id: 2\ndata: a\n\n"
   expect rewritten("id: 2\ndata: a\n\nid\n\n") == "id: 2\ndata: a\n\nid:\n\n"
+  expect rewritten("id\n\ndata: a\n\nid\n\n") == "id:\n\ndata: a\n\n"
 }
