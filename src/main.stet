@@ -45,6 +45,10 @@ table Clash         | message: LogLine {
 claim never uses files except [files.read, io.save_or_print]
 claim never uses io.save_or_print except [write_outputs]
 
+// A capture may be a pipe, which a second read would find empty.
+claim never uses files.read except [io.read, is_one_file, io.save_or_print]
+claim never uses io.read except [read_history]
+
 fn read_history(captures: [cli.File]) -> History {
   // Each capture is read once, in the order given, and the history joins all that they held.
   claim before io.read(path, _) {
@@ -52,6 +56,7 @@ fn read_history(captures: [cli.File]) -> History {
   }
 
   claim if succeeds { io.read.calls.size == captures.size and io.read never failed }
+  claim if fails { io.read failed _ }
   claim if succeeds { result.received == groups_sent(contents_read()) }
 
   // Each connection is to request the last ID in the captures before its own.
@@ -123,8 +128,21 @@ fn check_outputs(options: Options) {
 
 fn write_outputs(options: Options, stitched: History) {
   claim before io.save_or_print(_, _) { last check_outputs(options) returned _ }
+
+  // The first save is to the stream's file, and the second to the report's.
   claim before io.save_or_print(path, _) {
-    path == options.out?.path() or path == options.report?.path()
+    if io.save_or_print.calls.size == 0 {
+      path == options.out?.path()
+    } else {
+      path == options.report?.path() or (options.prints_both() and path == options.out?.path())
+    }
+  }
+
+  // It succeeds only after two writes, of which neither failed.
+  claim if succeeds {
+    io.save_or_print.calls.size + Stderr.write.calls.size == 2
+      and io.save_or_print never failed
+      and every Stderr.write(_) returned outcome { outcome is :done }
   }
 
   // The stream and the report are both made from the whole history.
@@ -159,7 +177,11 @@ fn main() -> u8 {
       and any cli.read<Options>(_, _, _, _, _) returned given { identical(options, given) }
   }
 
+  claim read_history.calls.size <= 1 and write_outputs.calls.size <= 1
   claim if result == 0 { write_outputs returned _ or cli.read failed _ }
+  claim if result != 0 {
+    cli.read failed _ or read_history failed _ or write_outputs failed _
+  }
 
   options = cli.read<Options>("stitch") catch e { return cli.report(e) }
   stitched = read_history(options.captures) catch e { return io.report(2, "stitch: {e}") }

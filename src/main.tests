@@ -1,7 +1,7 @@
 // These tests run the real main on a simulated machine.
 import server/scenarios {
-  CommandResult, check_all_or_nothing, check_concurrent, read_file, run_command, start_command,
-  write_file,
+  CommandResult, check_all_or_nothing, check_concurrent, main_host, read_file, run_command,
+  start_command, write_file,
 }
 import ./browser { Browser, without_replays }
 import ./report_model
@@ -89,6 +89,18 @@ test "an output that can't be written is an error" with scenarios {
     failure = run_command("first {option} missing/file")
     expect failure.exit_code == 3
     expect failure.stderr == "stitch: can't write \"missing/file\": no such file or folder\n"
+  })
+}
+
+test "a full disk is an error, and leaves the old output" with scenarios {
+  option = each("-o", "-r")
+  with_tool(() => {
+    write_file("saved", "old")
+    main_host().edit_disk(disk => { disk.free_bytes = 0 })
+    failure = run_command("first {option} saved")
+    expect failure.exit_code == 3
+    expect failure.stderr == "stitch: can't write \"saved\": the disk is full\n"
+    expect read_file("saved") == "old"
   })
 }
 

@@ -66,6 +66,14 @@ expect_exit 2 sh -c '"$PROGRAM" first second >> first'
 cmp first untouched
 expect_exit 2 sh -c '"$PROGRAM" first second --report both > both'
 
+# A full disk is an error, whichever output it stops.
+if [ -c /dev/full ]; then
+  expect_exit 3 sh -c '"$PROGRAM" first second > /dev/full'
+  expect_text err 'the disk is full'
+  expect_exit 3 sh -c '"$PROGRAM" first second 2> /dev/full'
+  diff expected out
+fi
+
 expect_exit 2 "$PROGRAM" missing
 expect_text err 'no such file or folder'
 
