@@ -4,11 +4,16 @@
 
 - **What makes an event a replay?** SPEC.md doesn't say. Here it has an `id` line of its own that
   isn't empty, and the same ID, type and data as an earlier event that had one too. An old ID on
-  other content is kept and reported, since a restarted server may count from 1 again.
+  other content is kept and reported, since a restarted server may count from 1 again. Going
+  by the ID alone would also catch a replay whose data has changed, but lose a restart's events.
 - **Can a replay come on the same connection as the original?** Here it can. So a server that gives
-  two identical events one ID loses the second from the stream, though the report names it.
+  two identical events one ID loses the second from the stream, though the report names it. The
+  alternative is to discard only what an earlier connection delivered.
 - **What should be requested after a connection that drops in the middle of a replay?** Here it's
-  the last ID that was received, even if that one is old, because that's what a browser sends.
+  the last ID that was received, even if that one is old, because that's what a browser sends. The
+  alternative is the last ID that wasn't on a replay.
+- **Should the clean stream keep the retry delay?** Here it doesn't, so a later run that's given the
+  stream in place of its captures can't report the delay. It could end with the last `retry` line.
 
 ## Rules that must always hold
 

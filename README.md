@@ -25,8 +25,9 @@ That saves the five events that the dashboard should have seen, and prints:
     The next connection should request Last-Event-ID "3", after 3000 ms
 
 The stream goes to standard output or `--out FILE`, and the report to standard error or
-`--report FILE`. The exit code is 0 whatever the report finds, 2 for a wrong command line or a
-capture that can't be read, and 3 if an output can't be written.
+`--report FILE`. The exit code is 0 whatever the report finds, 2 for a wrong command line, a
+capture that can't be read or an output that's refused, and 3 if an output can't be written. If the
+reader of standard output goes away, as `| head` does, it's 141 and there's no report.
 
 - **A replay** has an `id` line of its own that isn't empty, and the same ID, type and data as an
   earlier such event. An old ID on other content is kept, and reported.
@@ -36,8 +37,8 @@ capture that can't be read, and 3 if an output can't be written.
   A block with only an `id` appears where a later event, or the next connection, depends on that ID.
   So a clean stream can stand in for its captures anywhere in a later run, which writes the same
   stream. That run's report lacks their replays, cut-off events and retry delay.
-- **The history is held in memory,** which takes about eight times the captures' size for short
-  events. A day at ten events a second (60 MB) takes about a second and 500 MB.
+- **The history is held in memory.** A day at ten events a second (60 MB) takes about a second and
+  500 MB. Shorter events take more for their size, and the shortest over 30 times as much.
 
 ## What's proved
 
@@ -63,8 +64,9 @@ src/client.stet. Neither shares code with the decoder or the writer.
 - A client that reads the writer's bytes gets the events that it would have got from the captures,
   less the replays. Each has the type, data and ID that it had, even an inherited one, and the
   client ends with the same last ID.
-- The writer and the report are given that whole history, and a run whose command line is accepted
-  exits with 0 only if both have finished.
+- A client that has read other streams first gets from those bytes what it would from the history.
+- The writer and the report are given that whole history. A run whose command line is accepted
+  exits with 0 only if both have finished, and neither write has failed.
 - No file is saved but `--out` and `--report`, and each only after the check below has passed.
 
 **Where the proofs stop.** They end at the bytes that the writer hands on, and at the history that
@@ -75,7 +77,8 @@ and repair invalid UTF-8. They say nothing of a run that runs out of memory.
 
 Before each output is written, the command checks that neither would go to a capture or replace the
 other, whether an option names its file or the shell redirects it. It's proved that no pair is
-skipped, but telling whether two names are one file is only tested, and only on Linux.
+skipped, except that two printed outputs may share a file. Telling where an output leads, and
+whether two names are one file, is only tested, and only on Linux.
 
 The shell's `>` empties its file before the command starts. So `stitch all new > all` is refused too
 late to save `all`, where `--out all` is refused in time. An error message goes to standard error,
@@ -86,8 +89,11 @@ even if that leads to a capture.
 - **The report's text:** the IDs as they're printed, the counts, the lists of replays and reused
   IDs, which lines are named, and carrying the retry delay across connections.
 - **That the writer's bytes reach the file or standard output,** and that a save is all or nothing.
+- **That a run with good captures and outputs succeeds.** It's only proved that a failure comes from
+  the command line, a failed read, or the step that checks and writes the outputs.
 - **That a clean stream can stand in for its captures.**
 
 The tests compare the stream with a separate model of a browser, and the whole report with a model
 of its own, on generated captures and on a sample that's cut at every byte. They also cut the power
-while the command saves, and run a day of traffic through the built program.
+while the command saves, fill the disk, redirect the outputs in each way, and run a day of traffic
+through the built program.
