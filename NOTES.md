@@ -2,18 +2,7 @@
 
 ## Open questions about the spec
 
-- **What makes an event a replay?** SPEC.md doesn't say. Here it has an `id` line of its own that
-  isn't empty, and the same ID, type and data as an earlier event that had one too. An old ID on
-  other content is kept and reported, since a restarted server may count from 1 again. Going
-  by the ID alone would also catch a replay whose data has changed, but lose a restart's events.
-- **Can a replay come on the same connection as the original?** Here it can. So a server that gives
-  two identical events one ID loses the second from the stream, though the report names it. The
-  alternative is to discard only what an earlier connection delivered.
-- **What should be requested after a connection that drops in the middle of a replay?** Here it's
-  the last ID that was received, even if that one is old, because that's what a browser sends. The
-  alternative is the last ID that wasn't on a replay.
-- **Should the clean stream keep the retry delay?** Here it doesn't, so a later run that's given the
-  stream in place of its captures can't report the delay. It could end with the last `retry` line.
+None.
 
 ## Rules that must always hold
 
@@ -24,11 +13,20 @@
 5. Each reconnection is told to request the last ID received, however many connections ago that was.
 6. A client that reads the clean stream sees each kept event with the type, data and ID that it had.
 7. Neither output is ever written to one of my captures, or over the other.
+8. Between a count's first number and its highest, each number was either delivered in that count or
+   is listed as missing exactly once, and never both.
+9. `--gaps` never changes the clean stream, or any line that the report has without it. A late event
+   stays where it arrived.
+10. With `--gaps`, a run that writes both outputs exits with 0 exactly when nothing is listed as
+    missing.
 
 ## Other rules
 
 - Where SPEC.md is silent on the format, the WHATWG HTML standard's "Server-sent events" decides.
 - Types are compared as a client sees them, so `event: message` is the same as no `event` line.
+- A replay may come on the same connection as its original. So a server that gives two identical
+  events one ID loses the second from the stream, though the report names it.
+- After a drop in the middle of a replay, the ID to request is the last one received, even if old.
 - A CR at the very end of a capture ends its line, although an LF might have been on its way.
 - The report numbers an event by the first line of its group, even if that's a comment. It numbers a
   cut-off event by its first line that's neither a comment nor a valid `retry`. If there's no such
@@ -39,3 +37,27 @@
   /dev/stdout, /dev/stderr, /dev/fd/1 or /dev/fd/2 counts as printed.
 - Each saved output is replaced whole or not at all. The stream is written first, so it stays if the
   report then can't be written.
+
+With `--gaps`:
+
+- An event is checked if it's delivered, whether kept or replayed, and its own ID is 1 to 18 ASCII
+  digits. `007` is number 7. Nothing else affects the check.
+- The first checked event begins a count, which carries across connections. For each later one:
+  1. If its number is at least the count's highest, it becomes the highest, and any numbers between
+     go missing: `skipped ID 3` or `skipped IDs 3 to 6`.
+  2. Else, if it's missing from this count, it no longer is: `ID 4 came late`.
+  3. Else, if it's a replay, nothing happens.
+  4. Else it begins a new count: `the count starts again at 1`. What earlier counts were missing
+     stays missing.
+- Those findings are in line order among the connection's others, and after any other for the same
+  event. A skip is shown even if it's filled later. Numbers have no quotes or leading zeros.
+- The summary goes between the report's last two lines. It has a `Missing` line for each unbroken
+  range that's still missing, oldest count first, then lowest first.
+- `Events checked` is always there, out of all the events received. Its total of missing IDs covers
+  every count, and is exact however large.
+- `To recover` appears only if the last count has something missing. It gives the ID just below that
+  count's lowest missing number, spelled as that count first received it.
+- The exit code is 1 if anything is still missing, once both outputs are written in full. A failure
+  has the code that it has without `--gaps`.
+- A gap's width costs no time or memory. A day of traffic with every other event late, in any order,
+  takes seconds.
