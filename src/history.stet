@@ -2,6 +2,7 @@
 // the events that were replayed.
 import ./capture { Block, Capture, NumberedBlock, as_groups, groups_of }
 import ./client { Delivery, deliveries, is_stitched_from, last_id }
+import ./gaps
 import ./round_trip { is_writable }
 import ./standard { Group }
 
@@ -16,7 +17,13 @@ pub data Repeat { kind: RepeatKind, id: Text, line: Int, original: Place }
 pub type RepeatKind = replay | reused_id
 
 // What happened on one connection.
-pub data Connection { resume: Resume, event_count: Int, repeats: List<Repeat>, cut_off_line: Int? }
+pub data Connection {
+  resume: Resume,
+  event_count: Int,
+  repeats: List<Repeat>,
+  gap_findings: List<(Int, gaps.Finding)>,  // each with its event's line
+  cut_off_line: Int?,
+}
 
 pub type History {
   // A replay stays here without its event, because the events after it may inherit its ID.
@@ -24,6 +31,7 @@ pub type History {
   pub readonly connections: List<Connection> = [],
   pub readonly resume: Resume = Resume {},                         // for the next connection
   pub readonly received: ProofOnly<List<Group>> = proof_only([]),  // all of it, replays included
+  pub readonly gap_check: gaps.Check?,                             // only if it was asked for
   originals: Map<Block, Place> = Map(),
   first_uses: Map<Text, Place> = Map(),
 }
@@ -40,10 +48,10 @@ pub type History {
     @originals.has(block) == (is_identified(block) and @blocks.has(block))
   }
 
-pub fn History.new() -> History {
+pub fn History.new(checks_gaps: Bool = false) -> History {
   claim result.blocks == [] and result.connections == [] and result.received == []
 
-  History {}
+  History { gap_check: if checks_gaps { gaps.Check() } else { none } }
 }
 
 pub fn History.add_connection(edit self, capture: Capture) {
@@ -63,7 +71,7 @@ pub fn History.add_connection(edit self, capture: Capture) {
   claim @resume.id == last_id_in(old @blocks + capture.blocks.map(numbered => numbered.block))
 
   resume = copy @resume
-  var repeats = List<Repeat>()
+  var repeats = List<Repeat>(), gap_findings = List<(Int, gaps.Finding)>()
   for at, numbered in capture.blocks {
     invariant @blocks == stitched(old @blocks, capture.blocks[..at])
     invariant @received == old @received + groups_of(capture.blocks[..at])
@@ -74,7 +82,13 @@ pub fn History.add_connection(edit self, capture: Capture) {
     invariant @resume.id == last_id_in(old @blocks + capture.blocks[..at].map(done => done.block))
 
     place = Place { connection: @connections.size + 1, line: numbered.first_line }
-    if @add_block(numbered.block, place) is some(repeat) { repeats.push(repeat) }
+    repeat = @add_block(numbered.block, place)
+    if edit @gap_check is some(check) and checked_id(numbered.block) is some(id) {
+      finding = check.add(id, place, is_replay: repeat?.kind == :replay)
+      if finding is some(found) { gap_findings.push((place.line, found)) }
+    }
+
+    if take repeat is some(found) { repeats.push(found) }
   }
 
   if capture.retry_ms is not none { @resume.retry_ms = capture.retry_ms }
@@ -82,6 +96,7 @@ pub fn History.add_connection(edit self, capture: Capture) {
     resume,
     event_count: capture.blocks.count(numbered => numbered.block.event is not none),
     repeats,
+    gap_findings,
     cut_off_line: capture.cut_off_line,
   })
 }
@@ -120,6 +135,8 @@ fn History.add_block(edit self, block: Block, place: Place) -> Repeat? {
 fn event_id(block: Block) -> Str? {
   if block.event is not none and block.id is some(id) and not id.is_empty() { id } else { none }
 }
+
+fn checked_id(block: Block) -> gaps.Id? { gaps.Id.parse(try event_id(block)) }
 
 spec fn is_identified(block: Block) -> Bool {
   block.event is not none and block.id is not none and block.id != ""

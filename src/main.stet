@@ -16,6 +16,7 @@ data Options {
   captures: Captures,  // what each connection received, oldest first
   out: cli.File?,      // save the stream here, instead of printing it
   report: cli.File?,   // save the report here, instead of printing it on standard error
+  gaps: Bool,          // report the numbered events that never arrived
 }
 
 type Captures = List<cli.File> where it.size > 0
@@ -49,7 +50,7 @@ claim never uses io.save_or_print except [write_outputs]
 claim never uses files.read except [io.read, is_one_file, io.save_or_print]
 claim never uses io.read except [read_history]
 
-fn read_history(captures: [cli.File]) -> History {
+fn read_history(captures: [cli.File], checks_gaps: Bool) -> History {
   // Each capture is read once, in the order given, and the history joins all that they held.
   claim before io.read(path, _) {
     captures.get(io.read.calls.size) is some(file) and path == file.path()
@@ -66,7 +67,7 @@ fn read_history(captures: [cli.File]) -> History {
     }
   }
 
-  var stitched = History()
+  var stitched = History(checks_gaps)
   for done, file in captures {
     invariant io.read.calls.size == done
       and stitched.connections.size == done
@@ -168,8 +169,10 @@ fn write_outputs(options: Options, stitched: History) {
 
 fn main() -> u8 {
   // What's written is the history of the captures that the command line names.
-  claim before read_history(captures) {
-    any cli.read<Options>(_, _, _, _, _) returned options { identical(captures, options.captures) }
+  claim before read_history(captures, checks_gaps) {
+    any cli.read<Options>(_, _, _, _, _) returned options {
+      identical(captures, options.captures) and checks_gaps == options.gaps
+    }
   }
 
   claim before write_outputs(options, stitched) {
@@ -184,7 +187,10 @@ fn main() -> u8 {
   }
 
   options = cli.read<Options>("stitch") catch e { return cli.report(e) }
-  stitched = read_history(options.captures) catch e { return io.report(2, "stitch: {e}") }
+  stitched = read_history(options.captures, options.gaps) catch e {
+    return io.report(2, "stitch: {e}")
+  }
+
   write_outputs(options, stitched) catch e {
     return match e {
       Clash(clash) => cli.report(cli.invalid("stitch", clash.message))

@@ -39,6 +39,14 @@ test "two connections become one stream and a report" with scenarios {
   })
 }
 
+test "a skip is reported only with --gaps" with scenarios {
+  with_tool(() => {
+    write_file("third", "id: 5\ndata: e\n\n")
+    expect run_command("--gaps second third").stderr.contains("  Line 1: skipped ID 4\n")
+    expect not run_command("second third").stderr.contains("skipped")
+  })
+}
+
 test "a capture that can't be read stops the run before any output" with scenarios {
   with_tool(() => {
     expect run_command("first x")

@@ -1,4 +1,5 @@
 // Says in words what each connection should have requested, and what it received.
+import ./gaps { Finding, Gap }
 import ./history { Connection, History, Repeat, Resume }
 
 // `names` has the name of each connection's capture.
@@ -10,7 +11,7 @@ pub fn text(stitched: History, names: [Str]) -> Text {
     report.add("Connection {at + 1}: {quoted(names[at])}\n")
     report.add("  Should have requested {request(connection.resume)}\n")
     report.add("  Received {counts(connection.event_count, replay_count(connection))}\n")
-    for repeat in connection.repeats { report.add("  Line {repeat.line}: {finding(repeat)}\n") }
+    for (line, words) in findings(connection) { report.add("  Line {line}: {words}\n") }
     if connection.cut_off_line is some(line) {
       report.add("  Line {line}: cut off before its blank line, and not delivered\n")
     }
@@ -41,12 +42,32 @@ fn counts(received: Int, replayed: Int) -> Text {
   "{received} {noun}: {received - replayed} kept, {replayed} replayed"
 }
 
-fn finding(repeat: Repeat) -> Text {
+// The sort is stable, so what the gap check found comes after an event's other finding.
+fn findings(connection: Connection) -> List<(Int, Text)> {
+  var found = connection.repeats.map(repeat => (repeat.line, repeat_finding(repeat)))
+  for (line, finding) in connection.gap_findings { found.push((line, gap_finding(finding))) }
+  found.sort_by(((line, _)) => line)
+  found
+}
+
+fn repeat_finding(repeat: Repeat) -> Text {
   original = "connection {repeat.original.connection}, line {repeat.original.line}"
   match repeat.kind {
     :replay => "discarded ID {quoted(repeat.id)}, a replay of {original}"
     :reused_id => "kept ID {quoted(repeat.id)}, which was on a different event at {original}"
   }
+}
+
+fn gap_finding(finding: Finding) -> Text {
+  match finding {
+    :skipped(gap) => "skipped {ids_in(gap)}"
+    :came_late(number) => "ID {number} came late"
+    :restarted(number) => "the count starts again at {number}"
+  }
+}
+
+fn ids_in(gap: Gap) -> Text {
+  if gap.low() == gap.high { "ID {gap.high}" } else { "IDs {gap.low()} to {gap.high}" }
 }
 
 // The server chooses its IDs, so one could hold codes that a terminal acts on. The result is a JSON

@@ -25,6 +25,29 @@ test "a report has each request and each finding" {
     """
 }
 
+test "what the gap check finds is in line order, after an event's other finding" {
+  var stitched = History(checks_gaps: true)
+  stitched.add_connection(capture.decode("id: 02\ndata: a\n\nid: 07\ndata: b\n\n"))
+  stitched.add_connection(
+    capture.decode(
+      "id: 04\ndata: c\n\nid: 02\ndata: a\n\nid: 02\ndata: d\n\nid: 07\ndata: b\n\nid: 9\ndata"
+    )
+  )
+  expect text(stitched, ["a", "b"]).contains("""
+      Line 4: skipped IDs 3 to 6
+    Connection 2: "b"
+      Should have requested Last-Event-ID "07"
+      Received 4 events: 2 kept, 2 replayed
+      Line 1: ID 4 came late
+      Line 4: discarded ID "02", a replay of connection 1, line 1
+      Line 7: kept ID "02", which was on a different event at connection 1, line 1
+      Line 7: the count starts again at 2
+      Line 10: discarded ID "07", a replay of connection 1, line 4
+      Line 10: skipped IDs 3 to 6
+      Line 13: cut off before its blank line, and not delivered
+    """)
+}
+
 test quoted {
   " é "                 => `" é "`
   `a"b\`                => `"a\"b\\"`
