@@ -1,6 +1,6 @@
 // Says in words what each connection should have requested, and what it received.
-import ./gaps { Finding, Gap }
-import ./history { Connection, History, Repeat, Resume }
+import ./gaps { Check, Finding, Gap }
+import ./history { Connection, History, Place, Repeat, Resume }
 
 // `names` has the name of each connection's capture.
 pub fn text(stitched: History, names: [Str]) -> Text {
@@ -19,6 +19,7 @@ pub fn text(stitched: History, names: [Str]) -> Text {
 
   received = stitched.connections.sum(connection => connection.event_count)
   report.add("In all, {counts(received, stitched.connections.sum(replay_count))}\n")
+  if stitched.gap_check is some(check) { report.add(gap_summary(check, received)) }
   report.add("The next connection should request {request(stitched.resume)}\n")
   report
 }
@@ -51,7 +52,7 @@ fn findings(connection: Connection) -> List<(Int, Text)> {
 }
 
 fn repeat_finding(repeat: Repeat) -> Text {
-  original = "connection {repeat.original.connection}, line {repeat.original.line}"
+  original = position(repeat.original)
   match repeat.kind {
     :replay => "discarded ID {quoted(repeat.id)}, a replay of {original}"
     :reused_id => "kept ID {quoted(repeat.id)}, which was on a different event at {original}"
@@ -65,6 +66,23 @@ fn gap_finding(finding: Finding) -> Text {
     :restarted(number) => "the count starts again at {number}"
   }
 }
+
+fn gap_summary(check: Check, received: Int) -> Text {
+  var summary = "", total: i128 = 0  // Ten wide gaps are too much for an Int.
+  for gap in check.missing() {
+    summary.add("Missing {ids_in(gap)}, skipped at {position(gap.skipped_at)}\n")
+    total += gap.high - gap.low() + 1
+  }
+
+  summary.add("Events checked: {check.event_count} of {received}. IDs missing: {total}\n")
+  if check.recovery_id() is some(id) {
+    summary.add("To recover, request Last-Event-ID {quoted(id.spelling())}\n")
+  }
+
+  summary
+}
+
+fn position(place: Place) -> Text { "connection {place.connection}, line {place.line}" }
 
 fn ids_in(gap: Gap) -> Text {
   if gap.low() == gap.high { "ID {gap.high}" } else { "IDs {gap.low()} to {gap.high}" }

@@ -48,6 +48,27 @@ test "what the gap check finds is in line order, after an event's other finding"
     """)
 }
 
+test "the summary is there even if no event was checked" {
+  var stitched = History(checks_gaps: true)
+  stitched.add_connection(capture.decode("id: a\ndata: a\n\n"))
+  expect text(stitched, ["a"]).ends_with("""
+    In all, 1 event: 1 kept, 0 replayed
+    Events checked: 0 of 1. IDs missing: 0
+    The next connection should request Last-Event-ID "a"
+
+    """)
+}
+
+test "the total missing is exact beyond 64 bits" {
+  var stitched = History(checks_gaps: true), sent = ""
+  for count in 0..20 {
+    sent.add("id: 0\ndata: {count}\n\nid: 999999999999999999\ndata: z\n\n")
+  }
+
+  stitched.add_connection(capture.decode(sent))
+  expect text(stitched, ["a"]).contains("checked: 40 of 40. IDs missing: 19999999999999999960\n")
+}
+
 test quoted {
   " é "                 => `" é "`
   `a"b\`                => `"a\"b\\"`
