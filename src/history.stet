@@ -101,6 +101,10 @@ pub fn History.add_connection(edit self, capture: Capture) {
   })
 }
 
+pub fn History.has_missing_ids(self) -> Bool {
+  @gap_check is some(check) and not check.missing().is_empty()
+}
+
 fn History.add_block(edit self, block: Block, place: Place) -> Repeat? {
   proved require is_writable(block.group())
   claim @received == old @received + [block.group()]

@@ -183,7 +183,10 @@ fn main() -> u8 {
   claim read_history.calls.size <= 1 and write_outputs.calls.size <= 1
   claim if result == 0 { write_outputs returned _ or cli.read failed _ }
   claim if result != 0 {
-    cli.read failed _ or read_history failed _ or write_outputs failed _
+    cli.read failed _
+      or read_history failed _
+      or write_outputs failed _
+      or (result == 1 and any read_history returned joined { joined.has_missing_ids() })
   }
 
   options = cli.read<Options>("stitch") catch e { return cli.report(e) }
@@ -198,5 +201,5 @@ fn main() -> u8 {
     }
   }
 
-  0
+  if stitched.has_missing_ids() { 1 } else { 0 }
 }
