@@ -173,6 +173,19 @@ fn expect_as_modeled(captures: [List<u8>]) {
   expect afterward
     == Browser { last_id: live.last_id, deliveries: without_replays(live.deliveries) }
   expect run.stderr == report_model.expected_report(captures)
+
+  // --gaps leaves the stream alone, and only adds lines to the report.
+  checked = run_command("--gaps{arguments}")
+  expect checked.stdout == run.stdout
+  expect checked.stderr.lines().filter(line => not is_about_gaps(line)) == run.stderr.lines()
+  expect checked.stderr == report_model.expected_report(captures, checks_gaps: true)
+  expect checked.exit_code == if checked.stderr.contains("\nMissing") { 1 } else { 0 }
+}
+
+fn is_about_gaps(line: Str) -> Bool {
+  ["skipped", "came late", "starts again", "Events checked", "To recover"].any(
+    words => line.contains(words)
+  )
 }
 
 test "a browser gets from the clean stream what it got live, less the reported replays" (
@@ -180,6 +193,37 @@ test "a browser gets from the clean stream what it got live, less the reported r
   later: List<Sample>,
 ) with scenarios {
   with_tool(() => expect_as_modeled(([oldest] + later).map(sample => sample.bytes())))
+}
+
+// There are few numbers, so that gaps are often split and filled, and events often come again.
+type Small = Int where 0 <= it <= 12
+
+type Step =
+  | event(Small)
+  | padded_event(Small)
+  | changed_event(Small)
+  | id_alone(Small)
+  | piece(Piece)
+  | drop
+
+fn captures_of(steps: [Step]) -> List<List<u8>> {
+  var captures = List<List<u8>>(), sent = ""
+  for step in steps {
+    match step {
+      :event(number) => sent.add("id: {number}\ndata: a\n\n")
+      :padded_event(number) => sent.add("id: 00{number}\ndata: a\n\n")
+      :changed_event(number) => sent.add("id: {number}\ndata: b\n\n")
+      :id_alone(number) => sent.add("id: {number}\n\n")
+      :piece(piece) => sent.add(piece.text)
+      :drop => captures.push(replace(edit sent, "").into_bytes())
+    }
+  }
+
+  captures + [sent.into_bytes()]
+}
+
+test "the models agree on numbered events in any order" (steps: List<Step>) with scenarios {
+  with_tool(() => expect_as_modeled(captures_of(steps)))
 }
 
 test "the models agree wherever a connection drops, and the next one starts over" with scenarios {

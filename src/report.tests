@@ -1,5 +1,6 @@
 import json
 import ./capture
+import ./report_model
 
 test "a report has each request and each finding" {
   var stitched = History()
@@ -67,6 +68,21 @@ test "the total missing is exact beyond 64 bits" {
 
   stitched.add_connection(capture.decode(sent))
   expect text(stitched, ["a"]).contains("checked: 40 of 40. IDs missing: 19999999999999999960\n")
+}
+
+test "the report matches the model's for every order of a few events, with two spellings" {
+  ids = ["1", "2", "3", "03", "4", "6"]
+  for order in 0..ids.size.pow(5) {
+    var sent = ""
+    for at in 0..5 {
+      sent.add("id: {ids[order / ids.size.pow(at) % ids.size]}\ndata: a\n\n")
+    }
+
+    var stitched = History(checks_gaps: true)
+    stitched.add_connection(capture.decode(sent))
+    expect text(stitched, ["0"])
+      == report_model.expected_report([copy sent.bytes], checks_gaps: true)
+  }
 }
 
 test quoted {

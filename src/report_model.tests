@@ -1,11 +1,12 @@
 // A slow model of the report, which works from what the model browser saw. It shares no code with
 // the program. It names each capture by its position, and doesn't escape IDs.
 import ./browser { Browser, Delivery, without_replays }
+import ./gaps_model { GapModel }
 
 data Sighting { delivery: Delivery, connection: Int, line: Int }
 
-pub fn expected_report(captures: [List<u8>]) -> Text {
-  var live = Browser {}, seen = List<Sighting>(), report = ""
+pub fn expected_report(captures: [List<u8>], checks_gaps: Bool = false) -> Text {
+  var live = Browser {}, seen = List<Sighting>(), gaps = GapModel(), report = ""
   for at, bytes in captures {
     report.add("Connection {at + 1}: \"{at}\"\n  Should have requested {request(live)}\n")
     kept_before = without_replays(live.deliveries).size
@@ -15,7 +16,13 @@ pub fn expected_report(captures: [List<u8>]) -> Text {
     for (line, delivery) in visit.events {
       if not delivery.has_own_id or delivery.id == "" { continue }
       if finding(seen, delivery) is some(words) { report.add("  Line {line}: {words}\n") }
-      seen.push(Sighting { delivery, connection: at + 1, line })
+      is_replay = seen.any(earlier => earlier.delivery == delivery)
+      sighting = Sighting { delivery, connection: at + 1, line }
+      if checks_gaps and gaps.see(delivery, is_replay, place(sighting)) is some(words) {
+        report.add("  Line {line}: {words}\n")
+      }
+
+      seen.push(sighting)
     }
 
     if visit.cut_off_line is some(line) {
@@ -24,6 +31,7 @@ pub fn expected_report(captures: [List<u8>]) -> Text {
   }
 
   report.add("In all, {counts(live.deliveries.size, without_replays(live.deliveries).size)}\n")
+  if checks_gaps { report.add(gaps.summary(live.deliveries.size)) }
   report + "The next connection should request {request(live)}\n"
 }
 
