@@ -1,15 +1,17 @@
 #!/usr/bin/env python3
 """Runs the built program, $PROGRAM, on a day of traffic, and on shapes that could make it slow."""
 import os
+import random
 import subprocess
 
 
-def stitch(captures):
+def stitch(captures, *options, exit_code=0):
     names = [f"{number}.sse" for number in range(len(captures))]
     for name, content in zip(names, captures):
         with open(name, "wb") as file:
             file.write(content)
-    run = subprocess.run([os.environ["PROGRAM"], *names], capture_output=True, timeout=50, check=True)
+    run = subprocess.run([os.environ["PROGRAM"], *options, *names], capture_output=True, timeout=50)
+    assert run.returncode == exit_code, run.stderr[-500:]
     return run.stdout, run.stderr.decode().splitlines()
 
 
@@ -47,5 +49,44 @@ def shapes_that_are_already_clean():
         assert stitch([stream])[0] == stream
 
 
+def check_gaps(numbers, exit_code):
+    """Sends these in order, 600 to a connection, and returns the report."""
+    captures = [b"".join(map(event, numbers[at : at + 600])) for at in range(0, len(numbers), 600)]
+    clean, report = stitch(captures, "--gaps", exit_code=exit_code)
+    assert clean == b"".join(captures)
+    return report
+
+
+def every_other_event_late():
+    on_time, late = list(range(0, 864_001, 2)), list(range(1, 864_000, 2))
+    for order in (late, late[::-1], random.Random(1).sample(late, len(late))):
+        report = check_gaps(on_time + order, exit_code=0)
+        assert report[-2] == "Events checked: 864001 of 864001. IDs missing: 0"
+        assert sum(line.endswith("came late") for line in report) == len(late)
+
+
+def the_widest_gap_split_all_day():
+    top = 10**18 - 1
+    late = random.Random(2).sample(range(2, 1_728_000, 2), 863_999)
+    report = check_gaps([0, top] + late, exit_code=1)
+    ranges = [f"ID {number}" for number in range(1, 1_727_999, 2)] + [f"IDs 1727999 to {top - 1}"]
+    assert [line for line in report if line.startswith("Missing")] == [
+        f"Missing {ids}, skipped at connection 1, line 6" for ids in ranges
+    ]
+    assert report[-3:-1] == [
+        f"Events checked: 864001 of 864001. IDs missing: {top - 1 - len(late)}",
+        'To recover, request Last-Event-ID "0"',
+    ]
+
+
+def a_restart_after_every_gap():
+    report = check_gaps([n for low in range(1_296_000, 0, -3) for n in (low, low + 2)], exit_code=1)
+    assert report[-3] == "Events checked: 864000 of 864000. IDs missing: 432000"
+    assert sum("starts again" in line for line in report) == 431_999
+
+
 a_day_of_reconnections()
 shapes_that_are_already_clean()
+every_other_event_late()
+the_widest_gap_split_all_day()
+a_restart_after_every_gap()
