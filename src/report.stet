@@ -11,7 +11,7 @@ pub fn text(stitched: History, names: [Str]) -> Text {
     report.add("Connection {at + 1}: {quoted(names[at])}\n")
     report.add("  Should have requested {request(connection.resume)}\n")
     report.add("  Received {counts(connection.event_count, replay_count(connection))}\n")
-    for (line, words) in findings(connection) { report.add("  Line {line}: {words}\n") }
+    add_findings(edit report, connection)
     if connection.cut_off_line is some(line) {
       report.add("  Line {line}: cut off before its blank line, and not delivered\n")
     }
@@ -43,12 +43,19 @@ fn counts(received: Int, replayed: Int) -> Text {
   "{received} {noun}: {received - replayed} kept, {replayed} replayed"
 }
 
-// The sort is stable, so what the gap check found comes after an event's other finding.
-fn findings(connection: Connection) -> List<(Int, Text)> {
-  var found = connection.repeats.map(repeat => (repeat.line, repeat_finding(repeat)))
-  for (line, finding) in connection.gap_findings { found.push((line, gap_finding(finding))) }
-  found.sort_by(((line, _)) => line)
-  found
+// Both lists are in line order. What the gap check found comes after an event's other finding.
+fn add_findings(edit report: Text, connection: Connection) {
+  var waiting = connection.gap_findings[..]
+  for repeat in connection.repeats {
+    while waiting.first() is some((line, finding)) and line < repeat.line {
+      report.add("  Line {line}: {gap_finding(finding)}\n")
+      waiting = waiting[1..]
+    }
+
+    report.add("  Line {repeat.line}: {repeat_finding(repeat)}\n")
+  }
+
+  for (line, finding) in waiting { report.add("  Line {line}: {gap_finding(finding)}\n") }
 }
 
 fn repeat_finding(repeat: Repeat) -> Text {
