@@ -1,5 +1,6 @@
 // The rule for --gaps, for claims to use. Here a count is just the IDs that were delivered in it,
 // in order. None of this runs.
+import ./client { Delivery }
 import ./gaps { Id }
 
 pub spec fn has_number(count: [Id], number: Int) -> Bool {
@@ -33,4 +34,37 @@ pub spec fn counted(counts: [[Id]], id: Id, is_replay: Bool) -> [[Id]] {
   }
 
   if is_replay { counts } else { counts + [[id]] }
+}
+
+// Whether an ID is 1 to 18 ASCII digits.
+pub spec fn is_numbered(id: [u8]) -> Bool {
+  1 <= id.size <= 18 and every byte in id { '0' <= byte <= '9' }
+}
+
+pub spec fn checked_id(delivery: Delivery) -> Id? {
+  if not delivery.has_own_id or not is_numbered(delivery.id) { return none }
+  proof digits_fit(delivery.id)
+  number = value_of_digits(delivery.id, 10)
+  Id { number, width: delivery.id.size }
+}
+
+// The counts that a client's events fall into, oldest first.
+pub spec fn counts_in(received: [Delivery]) -> [[Id]] {
+  last = received.last() else return []
+  earlier = received[..received.size - 1]
+  id = checked_id(last) else return counts_in(earlier)
+  counted(counts_in(earlier), id, earlier.has(last))
+}
+
+pub spec fn any_is_missing(counts: [[Id]]) -> Bool {
+  any count in counts {
+    any number: Int { is_missing(count, number) }
+  }
+}
+
+pub proof fn digits_fit(digits: [u8]) {
+  require every byte in digits { '0' <= byte <= '9' }
+  claim value_of_digits(digits, 10) < 10.power(digits.size)
+
+  if digits.size > 0 { digits_fit(digits[..digits.size - 1]) }
 }

@@ -1,6 +1,8 @@
 // Finds the events that never arrived, for a server that numbers its events one by one.
 import sorted { SortedMap }
-import ./counting { counted, goes_above, has_number, is_first_spelling, is_missing }
+import ./counting {
+  any_is_missing, counted, goes_above, has_number, is_first_spelling, is_missing, is_numbered,
+}
 import ./history { Place }
 
 const max_digits = 18
@@ -11,6 +13,11 @@ type Number = Int where 0 <= it < 1_000_000_000_000_000_000
 pub data Id { number: Number, width: Int }
 
 pub fn Id.parse(text: Str) -> Id? {
+  claim (result is not none) == is_numbered(text)
+  claim if result is some(id) {
+    id.number == value_of_digits(text, 10) and id.width == text.size
+  }
+
   if text.size > max_digits { return none }
   Id { number: try text.parse_digits(10), width: text.size }
 }
@@ -63,7 +70,9 @@ pub fn Count.missing(self) -> List<Gap> {
   }
 
   claim every gap in result { gap.is_bounded_in(@delivered) }
+  claim result.is_empty() == not any number: Int { is_missing(@delivered, number) }
 
+  prove if @gaps.entries().first() is some(lowest) { is_missing(@delivered, lowest.value.high) }
   @gaps.values()
 }
 
@@ -141,12 +150,12 @@ pub fn Check.add(edit self, id: Id, place: Place, is_replay: Bool) -> Finding? {
 
 // Returns what's still missing, oldest count first, and then lowest first.
 pub fn Check.missing(self) -> List<Gap> {
-  // A number is listed once for each count that's missing it, and no range is empty.
+  // A number is listed once for each count that's missing it.
   claim every number: Int {
     result.count(gap => gap.holds(number)) == @delivered().count(count => is_missing(count, number))
   }
 
-  claim every gap in result { gap.holds(gap.high) }
+  claim result.is_empty() == not any_is_missing(@delivered())
 
   var listed = List<Gap>()
   for at, count in @counts {
@@ -155,7 +164,7 @@ pub fn Check.missing(self) -> List<Gap> {
         == @delivered()[..at].count(done => is_missing(done, number))
     }
 
-    invariant every gap in listed { gap.holds(gap.high) }
+    invariant listed.is_empty() == not any_is_missing(@delivered()[..at])
 
     listed.append(count.missing())
   }

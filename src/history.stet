@@ -2,6 +2,7 @@
 // the events that were replayed.
 import ./capture { Block, Capture, NumberedBlock, as_groups, groups_of }
 import ./client { Delivery, deliveries, is_stitched_from, last_id }
+import ./counting { any_is_missing, counted, counts_in }
 import ./gaps
 import ./round_trip { is_writable }
 import ./standard { Group }
@@ -16,12 +17,15 @@ pub data Resume { id: Text = "", retry_ms: Text? = none }
 pub data Repeat { kind: RepeatKind, id: Text, line: Int, original: Place }
 pub type RepeatKind = replay | reused_id
 
+// What the gap check found, and the line of the event.
+pub type GapFinding = (Int, gaps.Finding)
+
 // What happened on one connection.
 pub data Connection {
   resume: Resume,
   event_count: Int,
   repeats: List<Repeat>,
-  gap_findings: List<(Int, gaps.Finding)>,  // each with its event's line
+  gap_findings: List<GapFinding>,
   cut_off_line: Int?,
 }
 
@@ -48,8 +52,12 @@ pub type History {
     @originals.has(block) == (is_identified(block) and @blocks.has(block))
   }
 
+  // The gap check has seen every event that a client got live, and no other.
+  claim if @gap_check is some(check) { check.delivered() == counts_in(deliveries(@received)) }
+
 pub fn History.new(checks_gaps: Bool = false) -> History {
   claim result.blocks == [] and result.connections == [] and result.received == []
+  claim (result.gap_check is not none) == checks_gaps
 
   History { gap_check: if checks_gaps { gaps.Check() } else { none } }
 }
@@ -58,6 +66,7 @@ pub fn History.add_connection(edit self, capture: Capture) {
   proved require every numbered in capture.blocks { is_writable(numbered.block.group()) }
   claim @received == old @received + groups_of(capture.blocks)
   claim @blocks == stitched(old @blocks, capture.blocks)
+  claim (@gap_check is none) == (old @gap_check is none)
 
   // Nothing that was received is missing, and what inherits its ID is kept every time it comes.
   claim every numbered in capture.blocks { @blocks.has(numbered.block) }
@@ -71,24 +80,19 @@ pub fn History.add_connection(edit self, capture: Capture) {
   claim @resume.id == last_id_in(old @blocks + capture.blocks.map(numbered => numbered.block))
 
   resume = copy @resume
-  var repeats = List<Repeat>(), gap_findings = List<(Int, gaps.Finding)>()
+  var repeats = List<Repeat>(), gap_findings = List<GapFinding>()
   for at, numbered in capture.blocks {
     invariant @blocks == stitched(old @blocks, capture.blocks[..at])
     invariant @received == old @received + groups_of(capture.blocks[..at])
     invariant @connections == old @connections
+    invariant (@gap_check is none) == (old @gap_check is none)
     invariant every done in capture.blocks[..at] { @blocks.has(done.block) }
     invariant inheriting(@blocks)
       == inheriting(old @blocks) + inheriting(capture.blocks[..at].map(done => done.block))
     invariant @resume.id == last_id_in(old @blocks + capture.blocks[..at].map(done => done.block))
 
     place = Place { connection: @connections.size + 1, line: numbered.first_line }
-    repeat = @add_block(numbered.block, place)
-    if edit @gap_check is some(check) and checked_id(numbered.block) is some(id) {
-      finding = check.add(id, place, is_replay: repeat?.kind == :replay)
-      if finding is some(found) { gap_findings.push((place.line, found)) }
-    }
-
-    if take repeat is some(found) { repeats.push(found) }
+    if @add_block(numbered.block, place, edit gap_findings) is some(repeat) { repeats.push(repeat) }
   }
 
   if capture.retry_ms is not none { @resume.retry_ms = capture.retry_ms }
@@ -102,18 +106,36 @@ pub fn History.add_connection(edit self, capture: Capture) {
 }
 
 pub fn History.has_missing_ids(self) -> Bool {
+  claim result == @was_found_lacking()
+
   @gap_check is some(check) and not check.missing().is_empty()
 }
 
-fn History.add_block(edit self, block: Block, place: Place) -> Repeat? {
+pub spec fn History.was_found_lacking(self) -> Bool {
+  @gap_check is not none and any_is_missing(counts_in(deliveries(@received)))
+}
+
+fn History.add_block(
+  edit self,
+  block: Block,
+  place: Place,
+  edit gap_findings: List<GapFinding>,
+) -> Repeat? {
   proved require is_writable(block.group())
   claim @received == old @received + [block.group()]
   claim @blocks == old @blocks + [as_kept(old @blocks, block)]
   claim (result is some(repeat) and repeat.kind == :replay) == is_replay(old @blocks, block)
   claim @connections == old @connections
+  claim (@gap_check is none) == (old @gap_check is none)
 
   proof keeping_leaves_out_replays(@blocks, @received, block)
+  proof counting_one_more(@blocks, @received, block)
   @received = proof_only(@received + [block.group()])
+  if edit @gap_check is some(check) and checked_id(block) is some(checked) {
+    finding = check.add(checked, place, is_replay: @originals.has(block))
+    if finding is some(found) { gap_findings.push((place.line, found)) }
+  }
+
   if block.id is some(id) { @resume.id = id }
   id = event_id(block) else {
     @blocks.push(block)
@@ -170,6 +192,22 @@ spec fn last_id_in(blocks: [Block]) -> Text {
 proof fn keeping_leaves_out_replays(kept: [Block], live: [Group], block: Block) {
   require is_stitched_from(as_groups(kept), live)
   claim is_stitched_from(as_groups(kept + [as_kept(kept, block)]), live + [block.group()])
+
+  if block.id is some(id) and block.group().message is some(message) {
+    delivery = Delivery { id, has_own_id: true, message }
+    client.no_event_is_lost(deliveries(live), delivery)
+    kept_means_delivered(kept, block, delivery)
+  }
+}
+
+proof fn counting_one_more(kept: [Block], live: [Group], block: Block) {
+  require is_stitched_from(as_groups(kept), live)
+  claim counts_in(deliveries(live + [block.group()]))
+    == if checked_id(block) is some(id) {
+      counted(counts_in(deliveries(live)), id, kept.has(block))
+    } else {
+      counts_in(deliveries(live))
+    }
 
   if block.id is some(id) and block.group().message is some(message) {
     delivery = Delivery { id, has_own_id: true, message }

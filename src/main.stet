@@ -59,6 +59,7 @@ fn read_history(captures: [cli.File], checks_gaps: Bool) -> History {
   claim if succeeds { io.read.calls.size == captures.size and io.read never failed }
   claim if fails { io.read failed _ }
   claim if succeeds { result.received == groups_sent(contents_read()) }
+  claim if succeeds { (result.gap_check is not none) == checks_gaps }
 
   // Each connection is to request the last ID in the captures before its own.
   claim if succeeds {
@@ -72,6 +73,7 @@ fn read_history(captures: [cli.File], checks_gaps: Bool) -> History {
     invariant io.read.calls.size == done
       and stitched.connections.size == done
       and io.read never failed
+    invariant (stitched.gap_check is not none) == checks_gaps
     invariant stitched.received == groups_sent(contents_read())
     invariant every at, connection in stitched.connections {
       connection.resume.id == last_id(groups_sent(contents_read()[..at]))
@@ -183,11 +185,15 @@ fn main() -> u8 {
   claim read_history.calls.size <= 1 and write_outputs.calls.size <= 1
   claim if result == 0 { write_outputs returned _ or cli.read failed _ }
   claim if result != 0 {
-    cli.read failed _
-      or read_history failed _
-      or write_outputs failed _
-      or (result == 1 and any read_history returned joined { joined.has_missing_ids() })
+    cli.read failed _ or read_history failed _ or write_outputs failed _ or write_outputs returned _
   }
+
+  // Once both outputs are written, the code says whether anything is missing. No failure gives 1.
+  claim every write_outputs(_, written) returned _ {
+    result == if written.was_found_lacking() { 1 } else { 0 }
+  }
+
+  claim if result == 1 { write_outputs returned _ }
 
   options = cli.read<Options>("stitch") catch e { return cli.report(e) }
   stitched = read_history(options.captures, options.gaps) catch e {
