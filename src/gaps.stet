@@ -116,7 +116,8 @@ fn Count.gap_around(self, number: Int) -> Gap? {
 
   entry = try @gaps.iter().at_least(number).first()
 
-  // A later gap can't hold the number either, or it would also hold the ID just below this one.
+  // If this gap starts above the number, a later one can't hold it without also holding the ID
+  // just below this one, which was delivered.
   prove every other in @gaps.entries() { not other.value.holds(entry.value.below.number) }
   prove every other in @gaps.entries() { other.key < number or other.key >= entry.key }
   if entry.value.low() <= number { entry.value } else { none }
@@ -157,19 +158,7 @@ pub fn Check.missing(self) -> List<Gap> {
 
   claim result.is_empty() == not any_is_missing(@delivered())
 
-  var listed = List<Gap>()
-  for at, count in @counts {
-    invariant every number: Int {
-      listed.count(gap => gap.holds(number))
-        == @delivered()[..at].count(done => is_missing(done, number))
-    }
-
-    invariant listed.is_empty() == not any_is_missing(@delivered()[..at])
-
-    listed.append(count.missing())
-  }
-
-  listed
+  @counts.flat_map(count => count.missing())
 }
 
 // Returns the ID to request, so that the server resends all that the last count is missing.
