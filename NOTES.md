@@ -37,27 +37,8 @@ None.
   /dev/stdout, /dev/stderr, /dev/fd/1 or /dev/fd/2 counts as printed.
 - Each saved output is replaced whole or not at all. The stream is written first, so it stays if the
   report then can't be written.
-
-With `--gaps`:
-
-- An event is checked if it's delivered, whether kept or replayed, and its own ID is 1 to 18 ASCII
-  digits. `007` is number 7. Nothing else affects the check.
-- The first checked event begins a count, which carries across connections. For each later one:
-  1. If its number is at least the count's highest, it becomes the highest, and any numbers between
-     go missing: `skipped ID 3` or `skipped IDs 3 to 6`.
-  2. Else, if it's missing from this count, it no longer is: `ID 4 came late`.
-  3. Else, if it's a replay, nothing happens.
-  4. Else it begins a new count: `the count starts again at 1`. What earlier counts were missing
-     stays missing.
-- Those findings are in line order among the connection's others, and after any other for the same
-  event. A skip is shown even if it's filled later. Numbers have no quotes or leading zeros.
-- The summary goes between the report's last two lines. It has a `Missing` line for each unbroken
-  range that's still missing, oldest count first, then lowest first.
-- `Events checked` is always there, out of all the events received. Its total of missing IDs covers
-  every count, and is exact however large.
-- `To recover` appears only if the last count has something missing. It gives the ID just below that
-  count's lowest missing number, spelled as that count first received it.
-- The exit code is 1 if anything is still missing, once both outputs are written in full. A failure
-  has the code that it has without `--gaps`.
-- A gap's width costs no time or memory. A day of traffic with every other event late, in any order,
-  takes seconds.
+- The findings of `--gaps` are in line order among a connection's others, and after any other for
+  the same event. A skip is shown even if it's filled later. Numbers have no quotes or leading zeros.
+- There's a `Missing` line for each unbroken range, oldest count first, then lowest first.
+- With `--gaps`, `Events checked` is always there, out of all the events received. Its total of
+  missing IDs covers every count, and is exact however large.

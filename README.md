@@ -2,6 +2,7 @@
 
 Joins the server-sent events from a series of dropped connections into one clean stream, and reports
 which events were replayed and which `Last-Event-ID` each reconnection should have requested.
+With `--gaps` it also reports which numbered events never arrived.
 
 ## Running it
 
@@ -25,9 +26,10 @@ That saves the five events that the dashboard should have seen, and prints:
     The next connection should request Last-Event-ID "3", after 3000 ms
 
 The stream goes to standard output or `--out FILE`, and the report to standard error or
-`--report FILE`. The exit code is 0 whatever the report finds, 2 for a wrong command line, a
-capture that can't be read or an output that's refused, and 3 if an output can't be written. If the
-reader of standard output goes away, as `| head` does, it's 141 and there's no report.
+`--report FILE`. Once both are written, the exit code is 1 if `--gaps` lists anything as missing, and
+otherwise 0. It's 2 for a wrong command line, a capture that can't be read or an output that's
+refused, and 3 if an output can't be written. If the reader of standard output goes away, as
+`| head` does, it's 141 and there's no report.
 
 - **A replay** has an `id` line of its own that isn't empty, and the same ID, type and data as an
   earlier such event. An old ID on other content is kept, and reported.
@@ -40,10 +42,50 @@ reader of standard output goes away, as `| head` does, it's 141 and there's no r
 - **The history is held in memory.** A day at ten events a second (60 MB) takes about a second and
   500 MB. Shorter events take more for their size, and the shortest over 30 times as much.
 
+## Finding events that never arrived
+
+`--gaps` is for servers that number their events one by one. It checks each delivered event, kept or
+replayed, whose own ID is 1 to 18 ASCII digits, so `007` is number 7. Nothing else affects it.
+
+The first checked event begins a *count*, which carries across connections. For each later one, the
+first row that fits applies, and its words go among the connection's findings.
+
+| The event | What happens | The finding |
+|-|-|-|
+| Its number is at least the count's highest | It's the highest, and any between go missing | `skipped IDs 3 to 6` |
+| Its number is missing from this count | It no longer is | `ID 4 came late` |
+| It's a replay | Nothing | |
+| Any other | A new count begins, and what earlier ones were missing stays missing | `the count starts again at 1` |
+
+A summary goes between the report's last two lines. After IDs 008, 014, 009, 011 and 015, it's:
+
+    Missing ID 10, skipped at connection 1, line 4
+    Missing IDs 12 to 13, skipped at connection 1, line 4
+    Events checked: 5 of 5. IDs missing: 3
+    To recover, request Last-Event-ID "009"
+
+`To recover` appears only if the last count has something missing. It gives the ID just below that
+count's lowest missing number, spelled as the count first received it. The clean stream is the same
+as without `--gaps`, so a late event stays where it arrived. A gap's width costs nothing, and a day
+with every other event late takes about two seconds.
+
+**What the captures can't show**
+- **A restart can't always be told from a late event.** If a server restarts at a number that's
+  missing, that passes for a late event and hides the loss. A restart at the highest number or above
+  isn't noticed, and nor is one for as long as its events look like replays.
+- **A late event can pass for a restart,** if it's below the count's first number. So can an old
+  event that's resent with other data. After IDs 5, 3 and 6, the new count lists 4 to 5 as missing,
+  although the old count had 5.
+- **A loss before a count's first event, or after its last, doesn't show.** So exit code 0 doesn't
+  mean that every event arrived, and it's also what you get if no event was checked.
+- **The check needs the original captures.** A clean stream lacks their replays, which can move a
+  count on or fill its gaps, so checking one can give a different answer.
+
 ## What's proved
 
 The proofs go by a statement of the WHATWG format in src/standard.stet, and of a client in
-src/client.stet. Neither shares code with the decoder or the writer.
+src/client.stet. Neither shares code with the decoder or the writer. The rule for `--gaps` is stated
+apart from its code too, in src/counting.stet.
 
 **Decoding**
 - Any capture decodes to just the events, IDs and retry delay that the format gives it.
@@ -69,9 +111,21 @@ src/client.stet. Neither shares code with the decoder or the writer.
   exits with 0 only if both have finished, and neither write has failed.
 - No file is saved but `--out` and `--report`, and each only after the check below has passed.
 
-**Where the proofs stop.** They end at the bytes that the writer hands on, and at the history that
-the report is made from. They trust Stet's library to read the command line, read and save files,
-and repair invalid UTF-8. They say nothing of a run that runs out of memory.
+**Gaps**
+- The check runs just when `--gaps` is given. It sorts the events that a client would have got from
+  the captures into counts, by the rule above.
+- Between a count's first number and its highest, each number was either delivered in that count or
+  is in exactly one of the count's missing ranges, and never both. No other number is in one, and
+  each range has a delivered number at both ends.
+- There's an ID to recover from just when the last count has something missing. It's the number just
+  below the lowest missing one, with as many digits as it first had in that count.
+- A run that writes both outputs exits with 1 if the check has a missing range, and otherwise with
+  0. No failure gives 1.
+- What's proved of joining and writing holds with `--gaps` too, so it can't change or move an event.
+
+**Where the proofs stop.** They end at the bytes that the writer hands on, and at the history and
+the missing ranges that the report is made from. They trust Stet's library to read the command line,
+read and save files, and repair invalid UTF-8. They say nothing of a run that runs out of memory.
 
 ## What's checked at run time
 
@@ -88,6 +142,9 @@ even if that leads to a capture.
 
 - **The report's text:** the IDs as they're printed, the counts, the lists of replays and reused
   IDs, which lines are named, and carrying the retry delay across connections.
+- **What `--gaps` prints:** the findings, that each missing range gets its line, their order and
+  places, the two totals, and the ID to recover from.
+- **That `--gaps` leaves the report's other lines alone,** and the stream the same byte for byte.
 - **That the writer's bytes reach the file or standard output,** and that a save is all or nothing.
 - **That a run with good captures and outputs succeeds.** It's only proved that a failure comes from
   the command line, a failed read, or the step that checks and writes the outputs.
@@ -96,4 +153,5 @@ even if that leads to a capture.
 The tests compare the stream with a separate model of a browser, and the whole report with a model
 of its own, on generated captures and on a sample that's cut at every byte. They also cut the power
 while the command saves, fill the disk, redirect the outputs in each way, and run a day of traffic
-through the built program.
+through the built program. `--gaps` has a model of its own, and its days of traffic have late events
+in rising, falling and random order, the widest gap, and a restart after every other event.
