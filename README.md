@@ -116,7 +116,7 @@ apart from its code too, in src/counting.stet.
   the captures into counts, by the rule above.
 - Between a count's first number and its highest, each number was either delivered in that count or
   is in exactly one of the count's missing ranges, and never both. No other number is in one, and
-  each range has a delivered number at both ends.
+  the numbers just below and just above each range were delivered.
 - There's an ID to recover from just when the last count has something missing. It's the number just
   below the lowest missing one, with as many digits as it first had in that count.
 - A run that writes both outputs exits with 1 if the check has a missing range, and otherwise with
