@@ -9,7 +9,8 @@ None.
 1. An event that's cut off before its blank line is never delivered, and its ID is never requested.
 2. An event that merely inherits the previous ID is never discarded as a duplicate.
 3. My data comes out the same whichever legal line endings were used.
-4. I lose an event only if I already have the very same one, and I get the rest once each, in order.
+4. I lose an event only if I already have the very same one or I named its type with `--omit`, and I
+   get the rest once each, in order.
 5. Each reconnection is told to request the last ID received, however many connections ago that was.
 6. A client that reads the clean stream sees each kept event with the type, data and ID that it had.
 7. Neither output is ever written to one of my captures, or over the other.
@@ -19,6 +20,8 @@ None.
    stays where it arrived.
 10. With `--gaps`, a run that writes both outputs exits with 0 exactly when nothing is listed as
     missing.
+11. No event of a type that I named is in the clean stream.
+12. Each event received is counted exactly once: as kept, replayed or omitted.
 
 ## Other rules
 
@@ -42,3 +45,7 @@ None.
 - There's a `Missing` line for each unbroken range, oldest count first, then lowest first.
 - With `--gaps`, `Events checked` is always there, out of all the events received. Its total of
   missing IDs covers every count, and is exact however large.
+- An omitted event can be the first that had an ID, so a `kept ID` line may point to one.
+- A TYPE that isn't valid UTF-8 matches nothing, since a client never sees such a type.
+- A TYPE that looks like an option has to be joined to its own, as in `--omit=-x`, so that a
+  forgotten TYPE is noticed.
