@@ -1,5 +1,5 @@
 // Joins connections into one history. It carries the last ID from each to the next, and leaves out
-// the events that were replayed.
+// the events that were replayed, and those of the types that it's told to omit.
 import ./capture { Block, Capture, NumberedBlock, as_groups, groups_of }
 import ./client { Delivery, deliveries, is_stitched_from, last_id }
 import ./counting { any_is_missing, counted, counts_in }
@@ -24,18 +24,22 @@ pub type GapFinding = (Int, gaps.Finding)
 pub data Connection {
   resume: Resume,
   event_count: Int,
-  repeats: List<Repeat>,
-  gap_findings: List<GapFinding>,
+  omitted_count: Int = 0,  // A replay isn't among these, whatever its type.
+  repeats: List<Repeat> = [],
+  gap_findings: List<GapFinding> = [],
   cut_off_line: Int?,
 }
 
+pub fn Connection.replay_count(self) -> Int { @repeats.count(repeat => repeat.kind == :replay) }
+
 pub type History {
-  // A replay stays here without its event, because the events after it may inherit its ID.
+  // The ID of a replay or an omitted event stays here, because the events after it may inherit it.
   pub readonly blocks: List<Block> = [],
   pub readonly connections: List<Connection> = [],
   pub readonly resume: Resume = Resume {},                         // for the next connection
   pub readonly received: ProofOnly<List<Group>> = proof_only([]),  // all of it, replays included
   pub readonly gap_check: gaps.Check?,                             // only if it was asked for
+  pub readonly omitted_kinds: Set<List<u8>>,
   originals: Map<Block, Place> = Map(),
   first_uses: Map<Text, Place> = Map(),
 }
@@ -55,11 +59,14 @@ pub type History {
   // The gap check has seen every event that a client got live, and no other.
   claim if @gap_check is some(check) { check.delivered() == counts_in(deliveries(@received)) }
 
-pub fn History.new(checks_gaps: Bool = false) -> History {
+pub fn History.new(checks_gaps: Bool = false, omitted_kinds: [List<u8>] = []) -> History {
   claim result.blocks == [] and result.connections == [] and result.received == []
   claim (result.gap_check is not none) == checks_gaps
 
-  History { gap_check: if checks_gaps { gaps.Check() } else { none } }
+  History {
+    gap_check: if checks_gaps { gaps.Check() } else { none },
+    omitted_kinds: Set.of(omitted_kinds),
+  }
 }
 
 pub fn History.add_connection(edit self, capture: Capture) {
@@ -75,12 +82,16 @@ pub fn History.add_connection(edit self, capture: Capture) {
 
   // This connection was to request the last ID before it, and the next is to request the last in
   // it.
-  claim @connections.map(connection => connection.resume.id)
-    == (old @connections).map(connection => connection.resume.id) + [last_id_in(old @blocks)]
+  claim @connections.map(each => each.resume.id)
+    == (old @connections).map(each => each.resume.id) + [last_id_in(old @blocks)]
   claim @resume.id == last_id_in(old @blocks + capture.blocks.map(numbered => numbered.block))
 
-  resume = copy @resume
-  var repeats = List<Repeat>(), gap_findings = List<GapFinding>()
+  var connection = Connection {
+    resume: @resume,
+    event_count: capture.blocks.count(numbered => numbered.block.event is not none),
+    cut_off_line: capture.cut_off_line,
+  }
+
   for at, numbered in capture.blocks {
     invariant @blocks == stitched(old @blocks, capture.blocks[..at])
     invariant @received == old @received + groups_of(capture.blocks[..at])
@@ -92,17 +103,11 @@ pub fn History.add_connection(edit self, capture: Capture) {
     invariant @resume.id == last_id_in(old @blocks + capture.blocks[..at].map(done => done.block))
 
     place = Place { connection: @connections.size + 1, line: numbered.first_line }
-    if @add_block(numbered.block, place, edit gap_findings) is some(repeat) { repeats.push(repeat) }
+    @add_block(numbered.block, place, edit connection)
   }
 
   if capture.retry_ms is not none { @resume.retry_ms = capture.retry_ms }
-  @connections.push(Connection {
-    resume,
-    event_count: capture.blocks.count(numbered => numbered.block.event is not none),
-    repeats,
-    gap_findings,
-    cut_off_line: capture.cut_off_line,
-  })
+  @connections.push(connection)
 }
 
 pub fn History.has_missing_ids(self) -> Bool {
@@ -115,16 +120,12 @@ pub spec fn History.was_found_lacking(self) -> Bool {
   @gap_check is not none and any_is_missing(counts_in(deliveries(@received)))
 }
 
-fn History.add_block(
-  edit self,
-  block: Block,
-  place: Place,
-  edit gap_findings: List<GapFinding>,
-) -> Repeat? {
+fn History.add_block(edit self, block: Block, place: Place, edit connection: Connection) {
   proved require is_writable(block.group())
   claim @received == old @received + [block.group()]
   claim @blocks == old @blocks + [as_kept(old @blocks, block)]
-  claim (result is some(repeat) and repeat.kind == :replay) == is_replay(old @blocks, block)
+  claim connection.replay_count()
+    == (old connection).replay_count() + if is_replay(old @blocks, block) { 1 } else { 0 }
   claim @connections == old @connections
   claim (@gap_check is none) == (old @gap_check is none)
 
@@ -133,28 +134,35 @@ fn History.add_block(
   @received = proof_only(@received + [block.group()])
   if edit @gap_check is some(check) and checked_id(block) is some(checked) {
     finding = check.add(checked, place, is_replay: @originals.has(block))
-    if finding is some(found) { gap_findings.push((place.line, found)) }
+    if finding is some(found) { connection.gap_findings.push((place.line, found)) }
   }
 
   if block.id is some(id) { @resume.id = id }
-  id = event_id(block) else {
+  is_omitted = block.event is some(event) and @omitted_kinds.has(event.kind.bytes)
+  if event_id(block) is some(id) {
+    if @originals.get(block) is some(original) {
+      @blocks.push(Block { id, event: none })
+      connection.repeats.push(Repeat { kind: :replay, id, line: place.line, original })
+      return
+    }
+
+    // An omitted event is remembered too, since it may be replayed, or its ID reused.
+    @originals[block] = place
+    if @first_uses.get(id) is some(original) {
+      if not is_omitted {
+        connection.repeats.push(Repeat { kind: :reused_id, id, line: place.line, original })
+      }
+    } else {
+      @first_uses[id] = place
+    }
+  }
+
+  if is_omitted {
+    connection.omitted_count += 1
+    if block.id is some(id) { @blocks.push(Block { id, event: none }) }
+  } else {
     @blocks.push(block)
-    return none
   }
-
-  if @originals.get(block) is some(original) {
-    @blocks.push(Block { id, event: none })
-    return Repeat { kind: :replay, id, line: place.line, original }
-  }
-
-  @blocks.push(block)
-  @originals[block] = place
-  if @first_uses.get(id) is some(original) {
-    return Repeat { kind: :reused_id, id, line: place.line, original }
-  }
-
-  @first_uses[id] = place
-  none
 }
 
 // Returns the ID by which a block's event can be known again. An inherited or empty one won't do.

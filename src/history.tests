@@ -1,7 +1,7 @@
 import ./capture as decoder
 
-fn joined(streams: [Str]) -> History {
-  var history = History()
+fn joined(streams: [Str], omitting: [Str] = []) -> History {
+  var history = History(omitted_kinds: omitting.map(kind => copy kind.bytes))
   for stream in streams { history.add_connection(decoder.decode(stream)) }
   history
 }
@@ -71,4 +71,35 @@ test "the retry delay is carried across connections" {
   history = joined(["retry: 50\n", "", "retry: 70\n"])
   expect history.connections.map(connection => connection.resume.retry_ms) == [none, "50", "50"]
   expect history.resume.retry_ms == "70"
+}
+
+test "an omitted event is counted, and leaves just its ID" {
+  history =
+    joined(["id: 1\nevent: ping\ndata: a\n\nevent: ping\ndata: b\n\n", "data: c\n\n"], ["ping"])
+  expect kept_data(history) == ["c"]
+  expect history.blocks.map(block => block.id) == ["1", none]
+  expect requested_ids(history) == ["", "1", "1"]
+  expect history.connections.map(connection => connection.omitted_count) == [2, 0]
+}
+
+test "a replay of an omitted event is a replay, and isn't counted as omitted" {
+  history = joined(["id: 1\ndata: a\n\n", "id: 1\ndata: a\n\n"], ["message"])
+  expect kept_data(history) == []
+  expect history.connections.map(connection => connection.omitted_count) == [1, 0]
+  expect history.connections[1].repeats
+    == [Repeat { kind: :replay, id: "1", line: 1, original: Place { connection: 1, line: 1 } }]
+}
+
+test "a reused ID is reported only on a kept event, but may be traced to an omitted one" {
+  history =
+    joined(["id: 1\ndata: a\n\nid: 1\ndata: b\n\nid: 1\nevent: e\ndata: c\n\n"], ["message"])
+  expect kept_data(history) == ["c"]
+  expect history.connections[0].repeats
+    == [Repeat { kind: :reused_id, id: "1", line: 7, original: Place { connection: 1, line: 1 } }]
+}
+
+test "a group with no data, or a cut-off one, has no event to omit" {
+  history = joined(["id: 1\nevent: ping\n\nid: 2\n\nevent: ping\ndata: a\n"], ["ping", "message"])
+  expect history.connections[0].omitted_count == 0
+  expect history.connections[0].cut_off_line == 6
 }

@@ -10,7 +10,7 @@ pub fn text(stitched: History, names: [Str]) -> Text {
   for at, connection in stitched.connections {
     report.add("Connection {at + 1}: {quoted(names[at])}\n")
     report.add("  Should have requested {request(connection.resume)}\n")
-    report.add("  Received {counts(connection.event_count, replay_count(connection))}\n")
+    report.add("  Received {counts(connection.event_count, connection.replay_count())}\n")
     add_findings(edit report, connection)
     if connection.cut_off_line is some(line) {
       report.add("  Line {line}: cut off before its blank line, and not delivered\n")
@@ -18,7 +18,8 @@ pub fn text(stitched: History, names: [Str]) -> Text {
   }
 
   received = stitched.connections.sum(connection => connection.event_count)
-  report.add("In all, {counts(received, stitched.connections.sum(replay_count))}\n")
+  replayed = stitched.connections.sum(connection => connection.replay_count())
+  report.add("In all, {counts(received, replayed)}\n")
   if stitched.gap_check is some(check) { report.add(gap_summary(check, received)) }
   report.add("The next connection should request {request(stitched.resume)}\n")
   report
@@ -32,10 +33,6 @@ fn request(resume: Resume) -> Text {
   }
 
   if resume.retry_ms is some(delay) { "{header}, after {delay} ms" } else { header }
-}
-
-fn replay_count(connection: Connection) -> Int {
-  connection.repeats.count(repeat => repeat.kind == :replay)
 }
 
 fn counts(received: Int, replayed: Int) -> Text {
