@@ -6,11 +6,12 @@ import ./history { Connection, History, Place, Repeat, Resume }
 pub fn text(stitched: History, names: [Str]) -> Text {
   require names.size == stitched.connections.size
 
+  is_omitting = not stitched.omitted_kinds.is_empty()
   var report = ""
   for at, connection in stitched.connections {
     report.add("Connection {at + 1}: {quoted(names[at])}\n")
     report.add("  Should have requested {request(connection.resume)}\n")
-    report.add("  Received {counts(connection.event_count, connection.replay_count())}\n")
+    report.add("  Received {tally(stitched.connections[at..at + 1], is_omitting)}\n")
     add_findings(edit report, connection)
     if connection.cut_off_line is some(line) {
       report.add("  Line {line}: cut off before its blank line, and not delivered\n")
@@ -18,8 +19,7 @@ pub fn text(stitched: History, names: [Str]) -> Text {
   }
 
   received = stitched.connections.sum(connection => connection.event_count)
-  replayed = stitched.connections.sum(connection => connection.replay_count())
-  report.add("In all, {counts(received, replayed)}\n")
+  report.add("In all, {tally(stitched.connections, is_omitting)}\n")
   if stitched.gap_check is some(check) { report.add(gap_summary(check, received)) }
   report.add("The next connection should request {request(stitched.resume)}\n")
   report
@@ -35,9 +35,20 @@ fn request(resume: Resume) -> Text {
   if resume.retry_ms is some(delay) { "{header}, after {delay} ms" } else { header }
 }
 
-fn counts(received: Int, replayed: Int) -> Text {
+fn tally(connections: [Connection], is_omitting: Bool) -> Text {
+  counts(
+    connections.sum(connection => connection.event_count),
+    connections.sum(connection => connection.replay_count()),
+    if is_omitting { connections.sum(connection => connection.omitted_count) } else { none },
+  )
+}
+
+// `omitted` is none if no type was named.
+fn counts(received: Int, replayed: Int, omitted: Int? = none) -> Text {
   noun = if received == 1 { "event" } else { "events" }
-  "{received} {noun}: {received - replayed} kept, {replayed} replayed"
+  kept = received - replayed - (omitted else 0)
+  words = "{received} {noun}: {kept} kept, {replayed} replayed"
+  if omitted is some(count) { "{words}, {count} omitted" } else { words }
 }
 
 // Both lists are in line order. What the gap check found comes after an event's other finding.

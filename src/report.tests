@@ -49,6 +49,28 @@ test "what the gap check finds is in line order, after an event's other finding"
     """)
 }
 
+test "omitted events have a count of their own, and the gap check still sees them" {
+  var stitched = History(checks_gaps: true, omitted_kinds: [copy "ping".bytes])
+  stitched.add_connection(capture.decode("id: 1\ndata: a\n\nid: 3\nevent: ping\ndata: b\n\n"))
+  stitched.add_connection(capture.decode("id: 3\nevent: ping\ndata: b\n\nid: 4\ndata: c\n\n"))
+  expect text(stitched, ["a", "b"]) == """
+    Connection 1: "a"
+      Should have requested no Last-Event-ID
+      Received 2 events: 1 kept, 0 replayed, 1 omitted
+      Line 4: skipped ID 2
+    Connection 2: "b"
+      Should have requested Last-Event-ID "3"
+      Received 2 events: 1 kept, 1 replayed, 0 omitted
+      Line 1: discarded ID "3", a replay of connection 1, line 4
+    In all, 4 events: 2 kept, 1 replayed, 1 omitted
+    Missing ID 2, skipped at connection 1, line 4
+    Events checked: 4 of 4. IDs missing: 1
+    To recover, request Last-Event-ID "1"
+    The next connection should request Last-Event-ID "4"
+
+    """
+}
+
 test "the summary is there even if no event was checked" {
   var stitched = History(checks_gaps: true)
   stitched.add_connection(capture.decode("id: a\ndata: a\n\n"))
@@ -108,3 +130,4 @@ test "every character that has to be escaped reads back exactly" {
 }
 
 expect counts(3000, 1000) == "3000 events: 2000 kept, 1000 replayed"
+expect counts(3000, 1000, 500) == "3000 events: 1500 kept, 1000 replayed, 500 omitted"
