@@ -2,6 +2,7 @@
 // partial output.
 import cli
 import io
+import system
 import unix { Stderr }
 import ./capture
 import ./clean_stream
@@ -17,17 +18,22 @@ data Options {
   out: cli.File?,      // save the stream here, instead of printing it
   report: cli.File?,   // save the report here, instead of printing it on standard error
   gaps: Bool,          // report the numbered events that never arrived
+  omit: List<Kind>,    // leave the events of this type out of the stream
 }
 
 type Captures = List<cli.File> where it.size > 0
+type Kind = Text where not it.is_empty(), "the type is empty"
 
 Options is cli.Cli {
-  captures as "CAPTURE", out as "-o --out", report as "-r --report"
+  captures as "CAPTURE", out as "-o --out", report as "-r --report", omit as "--omit TYPE"
 }
 
 // These name a printed output too, because the shell may have sent it to any file.
 fn Options.stream_path(self) -> Path { @out?.path() else "/dev/stdout" }
 fn Options.report_path(self) -> Path { @report?.path() else "/dev/stderr" }
+
+// An argument comes with some of its bytes escaped, and a type has to match it as it was typed.
+fn Options.omitted_kinds(self) -> List<List<u8>> { @omit.map(kind => system.raw_name_bytes(kind)) }
 
 fn Options.prints_both(self) -> Bool { is_printed(@out) and is_printed(@report) }
 
@@ -50,7 +56,7 @@ claim never uses io.save_or_print except [write_outputs]
 claim never uses files.read except [io.read, is_one_file, io.save_or_print]
 claim never uses io.read except [read_history]
 
-fn read_history(captures: [cli.File], checks_gaps: Bool) -> History {
+fn read_history(captures: [cli.File], checks_gaps: Bool, omitted_kinds: [List<u8>]) -> History {
   // Each capture is read once, in the order given, and the history joins all that they held.
   claim before io.read(path, _) {
     captures.get(io.read.calls.size) is some(file) and path == file.path()
@@ -68,7 +74,7 @@ fn read_history(captures: [cli.File], checks_gaps: Bool) -> History {
     }
   }
 
-  var stitched = History(checks_gaps)
+  var stitched = History(checks_gaps, omitted_kinds)
   for done, file in captures {
     invariant io.read.calls.size == done
       and stitched.connections.size == done
@@ -171,9 +177,11 @@ fn write_outputs(options: Options, stitched: History) {
 
 fn main() -> u8 {
   // What's written is the history of the captures that the command line names.
-  claim before read_history(captures, checks_gaps) {
+  claim before read_history(captures, checks_gaps, omitted_kinds) {
     any cli.read<Options>(_, _, _, _, _) returned options {
-      identical(captures, options.captures) and checks_gaps == options.gaps
+      identical(captures, options.captures)
+        and checks_gaps == options.gaps
+        and omitted_kinds == options.omitted_kinds()
     }
   }
 
@@ -196,7 +204,7 @@ fn main() -> u8 {
   claim if result == 1 { write_outputs returned _ }
 
   options = cli.read<Options>("stitch") catch e { return cli.report(e) }
-  stitched = read_history(options.captures, options.gaps) catch e {
+  stitched = read_history(options.captures, options.gaps, options.omitted_kinds()) catch e {
     return io.report(2, "stitch: {e}")
   }
 

@@ -74,6 +74,15 @@ if [ -c /dev/full ]; then
   diff expected out
 fi
 
+# A client sees the byte FF as U+FFFD. An argument has it escaped as U+10FEFF, which is another type.
+printf 'event: \377\ndata: invalid\n\nevent: \364\217\273\277\ndata: private\n\n' > odd
+expect_exit 0 "$PROGRAM" --omit "$(printf '\377')" odd
+expect_text err '2 kept, 0 replayed, 0 omitted'
+expect_exit 0 "$PROGRAM" --omit "$(printf '\357\277\275')" odd
+printf 'event: \364\217\273\277\ndata: private\n\n' | diff - out
+expect_exit 0 "$PROGRAM" --omit "$(printf '\364\217\273\277')" odd
+printf 'event: \357\277\275\ndata: invalid\n\n' | diff - out
+
 expect_exit 2 "$PROGRAM" missing
 expect_text err 'no such file or folder'
 
