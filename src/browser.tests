@@ -85,3 +85,7 @@ pub fn without_replays(deliveries: [Delivery]) -> List<Delivery> {
 
   kept
 }
+
+pub fn without_kinds(deliveries: [Delivery], kinds: [Str]) -> List<Delivery> {
+  deliveries.filter(delivery => not kinds.has(delivery.kind))
+}

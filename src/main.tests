@@ -3,7 +3,7 @@ import server/scenarios {
   CommandResult, check_all_or_nothing, check_concurrent, main_host, read_file, run_command,
   start_command, write_file,
 }
-import ./browser { Browser, without_replays }
+import ./browser { Browser, without_kinds, without_replays }
 import ./report_model
 
 const first =
@@ -157,9 +157,18 @@ fn Sample.bytes(self) -> List<u8> {
   copy sent.bytes[..max(sent.size - @lost_bytes, 0)]
 }
 
+// The types to omit. The pieces have the first two, and never the third.
+table Named | text: Str {
+  plain     | "message"
+  accented  | "é"
+  absent    | "pong"
+}
+
+fn omit_options(omitted: [Str]) -> Text { omitted.map(kind => " --omit {kind}").join("") }
+
 // Runs the command on these captures, and compares all that it writes with the models.
-fn expect_as_modeled(captures: [List<u8>]) {
-  var live = Browser {}, arguments = ""
+fn expect_as_modeled(captures: [List<u8>], omitted: [Str] = []) {
+  var live = Browser {}, arguments = omit_options(omitted)
   for at, bytes in captures {
     write_file("{at}", bytes)
     arguments.add(" {at}")
@@ -170,15 +179,16 @@ fn expect_as_modeled(captures: [List<u8>]) {
   var afterward = Browser {}
   expect run.exit_code == 0
   expect afterward.receive(run.stdout).cut_off_line is none
-  expect afterward
-    == Browser { last_id: live.last_id, deliveries: without_replays(live.deliveries) }
-  expect run.stderr == report_model.expected_report(captures)
+  kept = without_kinds(without_replays(live.deliveries), omitted)
+  expect afterward == Browser { last_id: live.last_id, deliveries: kept }
+  expect run.stderr == report_model.expected_report(captures, omitted: omitted)
 
   // --gaps leaves the stream alone, and only adds lines to the report.
   checked = run_command("--gaps{arguments}")
   expect checked.stdout == run.stdout
   expect checked.stderr.lines().filter(line => not is_about_gaps(line)) == run.stderr.lines()
-  expect checked.stderr == report_model.expected_report(captures, checks_gaps: true)
+  expect checked.stderr
+    == report_model.expected_report(captures, checks_gaps: true, omitted: omitted)
   expect checked.exit_code == if checked.stderr.contains("\nMissing") { 1 } else { 0 }
 }
 
@@ -202,6 +212,7 @@ type Step =
   | event(Small)
   | padded_event(Small)
   | changed_event(Small)
+  | typed_event(Small)
   | id_alone(Small)
   | piece(Piece)
   | drop
@@ -213,6 +224,7 @@ fn captures_of(steps: [Step]) -> List<List<u8>> {
       :event(number) => sent.add("id: {number}\ndata: a\n\n")
       :padded_event(number) => sent.add("id: 00{number}\ndata: a\n\n")
       :changed_event(number) => sent.add("id: {number}\ndata: b\n\n")
+      :typed_event(number) => sent.add("id: {number}\nevent: é\ndata: a\n\n")
       :id_alone(number) => sent.add("id: {number}\n\n")
       :piece(piece) => sent.add(piece.text)
       :drop => captures.push(replace(edit sent, "").into_bytes())
@@ -224,6 +236,27 @@ fn captures_of(steps: [Step]) -> List<List<u8>> {
 
 test "the models agree on numbered events in any order" (steps: List<Step>) with scenarios {
   with_tool(() => expect_as_modeled(captures_of(steps)))
+}
+
+test "the models agree whichever types are omitted" (
+  steps: List<Step>,
+  one: Named,
+  more: List<Named>,
+) with scenarios {
+  omitted = ([one] + more).map(named => named.text)
+  with_tool(() => expect_as_modeled(captures_of(steps), omitted))
+}
+
+// Each ID comes on both types, so an omitted event can be replayed, reused and inherited from.
+test "the models agree on every order of four events, with one type omitted" with scenarios {
+  events: List<Step> = [:event(1), :event(3), :typed_event(1), :typed_event(3), :piece(:inheriting)]
+  with_tool(
+    () => for order in 0..events.size.pow(4) {
+      var steps = List.filled_by(4, at => events[order / events.size.pow(at) % events.size])
+      steps.insert(2, :drop)
+      expect_as_modeled(captures_of(steps), ["é"])
+    }
+  )
 }
 
 test "the models agree wherever a connection drops, and the next one starts over" with scenarios {
@@ -244,6 +277,23 @@ test "a clean stream can stand in for its captures in a later run" (a: Sample, b
     expect run_command("clean c").stdout == run_command("a b c").stdout
     expect run_command("first clean c").stdout == run_command("first a b c").stdout
     expect run_command("c clean").stdout == run_command("c a b").stdout
+  })
+}
+
+test "a clean stream can stand in for its captures in a run that omits the same types" (
+  a: List<Step>,
+  b: List<Step>,
+  c: List<Step>,
+  named: Named,
+) with scenarios {
+  omit = omit_options([named.text])
+  with_tool(() => {
+    for (name, steps) in [("a", a), ("b", b), ("c", c)] {
+      write_file(name, captures_of(steps).join([]))
+    }
+
+    expect run_command("{omit} b -o clean").exit_code == 0
+    expect run_command("{omit} a clean c").stdout == run_command("{omit} a b c").stdout
   })
 }
 

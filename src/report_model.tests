@@ -1,21 +1,24 @@
 // A slow model of the report, which works from what the model browser saw. It shares no code with
 // the program. It names each capture by its position, and doesn't escape IDs.
-import ./browser { Browser, Delivery, without_replays }
+import ./browser { Browser, Delivery, without_kinds, without_replays }
 import ./gaps_model { GapModel }
 
 data Sighting { delivery: Delivery, connection: Int, line: Int }
 
-pub fn expected_report(captures: [List<u8>], checks_gaps: Bool = false) -> Text {
+pub fn expected_report(
+  captures: [List<u8>],
+  checks_gaps: Bool = false,
+  omitted: [Str] = [],
+) -> Text {
   var live = Browser {}, seen = List<Sighting>(), gaps = GapModel(), report = ""
   for at, bytes in captures {
     report.add("Connection {at + 1}: \"{at}\"\n  Should have requested {request(live)}\n")
-    kept_before = without_replays(live.deliveries).size
+    before = live.deliveries
     visit = live.receive(bytes)
-    kept = without_replays(live.deliveries).size - kept_before
-    report.add("  Received {counts(visit.events.size, kept)}\n")
+    report.add("  Received {counts(before, live.deliveries, omitted)}\n")
     for (line, delivery) in visit.events {
       if not delivery.has_own_id or delivery.id == "" { continue }
-      if finding(seen, delivery) is some(words) { report.add("  Line {line}: {words}\n") }
+      if finding(seen, delivery, omitted) is some(words) { report.add("  Line {line}: {words}\n") }
       is_replay = seen.any(earlier => earlier.delivery == delivery)
       sighting = Sighting { delivery, connection: at + 1, line }
       if checks_gaps and gaps.see(delivery, is_replay, place(sighting)) is some(words) {
@@ -30,7 +33,7 @@ pub fn expected_report(captures: [List<u8>], checks_gaps: Bool = false) -> Text 
     }
   }
 
-  report.add("In all, {counts(live.deliveries.size, without_replays(live.deliveries).size)}\n")
+  report.add("In all, {counts([], live.deliveries, omitted)}\n")
   if checks_gaps { report.add(gaps.summary(live.deliveries.size)) }
   report + "The next connection should request {request(live)}\n"
 }
@@ -42,16 +45,22 @@ fn request(browser: Browser) -> Text {
   words
 }
 
-fn counts(received: Int, kept: Int) -> Text {
+// Counts the events that come after `earlier` in `all`.
+fn counts(earlier: [Delivery], all: [Delivery], omitted: [Str]) -> Text {
+  received = all.size - earlier.size
+  fresh = copy without_replays(all)[without_replays(earlier).size..]
+  kept = without_kinds(fresh, omitted).size
   events = if received == 1 { "1 event" } else { "{received} events" }
-  "{events}: {kept} kept, {received - kept} replayed"
+  third = if omitted.is_empty() { "" } else { ", {fresh.size - kept} omitted" }
+  "{events}: {kept} kept, {received - fresh.size} replayed{third}"
 }
 
-fn finding(seen: [Sighting], delivery: Delivery) -> Text? {
+fn finding(seen: [Sighting], delivery: Delivery, omitted: [Str]) -> Text? {
   if seen.first_where(earlier => earlier.delivery == delivery) is some(original) {
     return "discarded ID \"{delivery.id}\", a replay of {place(original)}"
   }
 
+  if omitted.has(delivery.kind) { return none }
   first_use = try seen.first_where(earlier => earlier.delivery.id == delivery.id)
   "kept ID \"{delivery.id}\", which was on a different event at {place(first_use)}"
 }
