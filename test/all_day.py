@@ -85,8 +85,26 @@ def a_restart_after_every_gap():
     assert sum("starts again" in line for line in report) == 431_999
 
 
+def a_day_with_a_third_of_pings():
+    def sent(number):
+        return b"id: %d\nevent: ping\ndata: {}\n\n" % number if number % 3 == 2 else event(number)
+
+    # Each connection replays 20. The many types that never come mustn't slow each event down.
+    captures = [b"".join(map(sent, range(max(at - 20, 0), at + 600))) for at in range(0, 864_000, 600)]
+    absent = [f"--omit=p{number:04}" for number in range(10_000)]
+    clean, report = stitch(captures, "--gaps", *absent, "--omit", "ping")
+    kept = b"".join(event(number) for number in range(864_000) if number % 3 != 2)
+    assert clean == kept + b"id: 863999\n\n"
+    assert report[-3:] == [
+        "In all, 892780 events: 576000 kept, 28780 replayed, 288000 omitted",
+        "Events checked: 892780 of 892780. IDs missing: 0",
+        'The next connection should request Last-Event-ID "863999"',
+    ]
+
+
 a_day_of_reconnections()
 shapes_that_are_already_clean()
 every_other_event_late()
 the_widest_gap_split_all_day()
 a_restart_after_every_gap()
+a_day_with_a_third_of_pings()
