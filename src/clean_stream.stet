@@ -1,6 +1,6 @@
 // Writes a history as server-sent events again, in one fixed spelling.
 import ./capture { Block, Event, as_groups, default_kind }
-import ./client { is_stitched_from, last_id, look_alike }
+import ./client { deliveries, is_stitched_from, last_id, look_alike }
 import ./history { History }
 import ./round_trip { group_bytes, is_writable, stream_of, stream_reads_back, with_lf }
 import ./spelling { field_line, field_lines }
@@ -56,9 +56,22 @@ pub fn collected(blocks: [Block]) -> List<u8> {
   stream
 }
 
-// A client gets from the clean stream what it got live, less the replays, and resumes as it did.
+// A client gets from the clean stream what it got live, less the replays and the omitted types, and
+// resumes as it did.
 pub proof fn clean_stream_is_faithful(stitched: History) {
-  claim is_stitched_from(groups_in(lines_in(collected(stitched.blocks))), stitched.received)
+  claim is_stitched_from(
+    groups_in(lines_in(collected(stitched.blocks))),
+    stitched.received,
+    stitched.omitted(),
+  )
+}
+
+pub proof fn no_omitted_type_gets_through(stitched: History) {
+  claim every delivery in deliveries(groups_in(lines_in(collected(stitched.blocks)))) {
+    not stitched.omitted().has(delivery.message.kind)
+  }
+
+  clean_stream_is_faithful(stitched)
 }
 
 // Until an ID has been written, a reader may have any, from a stream that it read earlier.

@@ -29,9 +29,14 @@ pub spec fn without_replays(received: [Delivery]) -> [Delivery] {
   if is_replay { without_replays(earlier) } else { without_replays(earlier) + [last] }
 }
 
-// Whether a client would get from `kept` what it got live, less the replays, and resume as it did.
-pub spec fn is_stitched_from(kept: [Group], live: [Group]) -> Bool {
-  deliveries(kept) == without_replays(deliveries(live)) and last_id(kept) == last_id(live)
+// What a client got live, less the replays and the events of these types.
+pub spec fn wanted(live: [Group], omitted: [[u8]]) -> [Delivery] {
+  without_replays(deliveries(live)).filter(delivery => not omitted.has(delivery.message.kind))
+}
+
+// Whether a client would get from `kept` just what's wanted, and resume as it did live.
+pub spec fn is_stitched_from(kept: [Group], live: [Group], omitted: [[u8]]) -> Bool {
+  deliveries(kept) == wanted(live, omitted) and last_id(kept) == last_id(live)
 }
 
 pub proof fn no_event_is_lost(received: [Delivery], delivery: Delivery) {

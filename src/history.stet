@@ -1,7 +1,7 @@
 // Joins connections into one history. It carries the last ID from each to the next, and leaves out
 // the events that were replayed, and those of the types that it's told to omit.
 import ./capture { Block, Capture, NumberedBlock, as_groups, groups_of }
-import ./client { Delivery, deliveries, is_stitched_from, last_id }
+import ./client { Delivery, deliveries, is_stitched_from, last_id, wanted, without_replays }
 import ./counting { any_is_missing, counted, counts_in }
 import ./gaps
 import ./round_trip { is_writable }
@@ -23,7 +23,7 @@ pub type GapFinding = (Int, gaps.Finding)
 // What happened on one connection.
 pub data Connection {
   resume: Resume,
-  event_count: Int,
+  event_count: Int = 0,
   omitted_count: Int = 0,  // A replay isn't among these, whatever its type.
   repeats: List<Repeat> = [],
   gap_findings: List<GapFinding> = [],
@@ -31,6 +31,16 @@ pub data Connection {
 }
 
 pub fn Connection.replay_count(self) -> Int { @repeats.count(repeat => repeat.kind == :replay) }
+
+// Whether it has counted each event that `after` adds to `before` just once: as a replay, as
+// omitted, or else as kept.
+pub spec fn Connection.has_counted(self, before: [Group], after: [Group], omitted: [[u8]]) -> Bool {
+  fresh = without_replays(deliveries(after)).size - without_replays(deliveries(before)).size
+  kept = wanted(after, omitted).size - wanted(before, omitted).size
+  @event_count == deliveries(after).size - deliveries(before).size
+    and @replay_count() == @event_count - fresh
+    and @omitted_count == fresh - kept
+}
 
 pub type History {
   // The ID of a replay or an omitted event stays here, because the events after it may inherit it.
@@ -49,19 +59,29 @@ pub type History {
   }
   claim @resume.id == last_id_in(@blocks)
 
-  // Each kept event has the ID that it had live, even if it inherited that from a replay.
-  claim is_stitched_from(as_groups(@blocks), @received) and @resume.id == last_id(@received)
+  // Each kept event has the ID that it had live, even if it inherited that from one that's left
+  // out.
+  claim is_stitched_from(as_groups(@blocks), @received, @omitted())
+    and @resume.id == last_id(@received)
   claim every block in @blocks { is_writable(block.group()) }
   claim every block: Block {
-    @originals.has(block) == (is_identified(block) and @blocks.has(block))
+    @originals.has(block) == (is_identified(block) and @received.has(block.group()))
+  }
+  claim every block: Block {
+    if is_identified(block) {
+      @blocks.has(block) == (@originals.has(block) and not is_named(block, @omitted()))
+    }
   }
 
   // The gap check has seen every event that a client got live, and no other.
   claim if @gap_check is some(check) { check.delivered() == counts_in(deliveries(@received)) }
 
+pub spec fn History.omitted(self) -> [[u8]] { @omitted_kinds.keys() }
+
 pub fn History.new(checks_gaps: Bool = false, omitted_kinds: [List<u8>] = []) -> History {
   claim result.blocks == [] and result.connections == [] and result.received == []
   claim (result.gap_check is not none) == checks_gaps
+  claim every kind: List<u8> { result.omitted().has(kind) == omitted_kinds.has(kind) }
 
   History {
     gap_check: if checks_gaps { gaps.Check() } else { none },
@@ -72,13 +92,22 @@ pub fn History.new(checks_gaps: Bool = false, omitted_kinds: [List<u8>] = []) ->
 pub fn History.add_connection(edit self, capture: Capture) {
   proved require every numbered in capture.blocks { is_writable(numbered.block.group()) }
   claim @received == old @received + groups_of(capture.blocks)
-  claim @blocks == stitched(old @blocks, capture.blocks)
+  claim @blocks == stitched(old @blocks, capture.blocks, @omitted())
   claim (@gap_check is none) == (old @gap_check is none)
+  claim @omitted() == (old self).omitted()
 
-  // Nothing that was received is missing, and what inherits its ID is kept every time it comes.
-  claim every numbered in capture.blocks { @blocks.has(numbered.block) }
+  // Unless its type was named, nothing that was received is missing, and what inherits its ID is
+  // kept every time it comes.
+  claim every numbered in capture.blocks {
+    is_named(numbered.block, @omitted()) or @blocks.has(numbered.block)
+  }
+
   claim inheriting(@blocks)
-    == inheriting(old @blocks) + inheriting(capture.blocks.map(numbered => numbered.block))
+    == inheriting(old @blocks) + inheriting(unnamed(capture.blocks, @omitted()))
+
+  claim @connections.last() is some(added)
+    and @connections == old @connections + [added]
+    and added.has_counted(old @received, @received, @omitted())
 
   // This connection was to request the last ID before it, and the next is to request the last in
   // it.
@@ -86,20 +115,22 @@ pub fn History.add_connection(edit self, capture: Capture) {
     == (old @connections).map(each => each.resume.id) + [last_id_in(old @blocks)]
   claim @resume.id == last_id_in(old @blocks + capture.blocks.map(numbered => numbered.block))
 
-  var connection = Connection {
-    resume: @resume,
-    event_count: capture.blocks.count(numbered => numbered.block.event is not none),
-    cut_off_line: capture.cut_off_line,
-  }
+  var connection = Connection { resume: @resume, cut_off_line: capture.cut_off_line }
 
   for at, numbered in capture.blocks {
-    invariant @blocks == stitched(old @blocks, capture.blocks[..at])
+    invariant @blocks == stitched(old @blocks, capture.blocks[..at], @omitted())
     invariant @received == old @received + groups_of(capture.blocks[..at])
     invariant @connections == old @connections
     invariant (@gap_check is none) == (old @gap_check is none)
-    invariant every done in capture.blocks[..at] { @blocks.has(done.block) }
+    invariant @omitted() == (old self).omitted()
+    invariant connection.resume == old @resume
+    invariant connection.has_counted(old @received, @received, @omitted())
+    invariant every done in capture.blocks[..at] {
+      is_named(done.block, @omitted()) or @blocks.has(done.block)
+    }
+
     invariant inheriting(@blocks)
-      == inheriting(old @blocks) + inheriting(capture.blocks[..at].map(done => done.block))
+      == inheriting(old @blocks) + inheriting(unnamed(capture.blocks[..at], @omitted()))
     invariant @resume.id == last_id_in(old @blocks + capture.blocks[..at].map(done => done.block))
 
     place = Place { connection: @connections.size + 1, line: numbered.first_line }
@@ -123,14 +154,23 @@ pub spec fn History.was_found_lacking(self) -> Bool {
 fn History.add_block(edit self, block: Block, place: Place, edit connection: Connection) {
   proved require is_writable(block.group())
   claim @received == old @received + [block.group()]
-  claim @blocks == old @blocks + [as_kept(old @blocks, block)]
+  claim @blocks == old @blocks + as_kept(old @blocks, block, @omitted())
   claim connection.replay_count()
-    == (old connection).replay_count() + if is_replay(old @blocks, block) { 1 } else { 0 }
+    == (old connection).replay_count() + if is_replay(old @received, block) { 1 } else { 0 }
+  claim every start: List<Group> {
+    if (old connection).has_counted(start, old @received, @omitted()) {
+      connection.has_counted(start, @received, @omitted())
+    }
+  }
+
+  claim connection.resume == (old connection).resume
+  claim @omitted() == (old self).omitted()
   claim @connections == old @connections
   claim (@gap_check is none) == (old @gap_check is none)
 
-  proof keeping_leaves_out_replays(@blocks, @received, block)
-  proof counting_one_more(@blocks, @received, block)
+  proof replay_was_delivered(@received, block)
+  proof keeping_what_is_wanted(@blocks, @received, block, @omitted())
+  proof counting_one_more(@received, block)
   @received = proof_only(@received + [block.group()])
   if edit @gap_check is some(check) and checked_id(block) is some(checked) {
     finding = check.add(checked, place, is_replay: @originals.has(block))
@@ -138,6 +178,7 @@ fn History.add_block(edit self, block: Block, place: Place, edit connection: Con
   }
 
   if block.id is some(id) { @resume.id = id }
+  if block.event is not none { connection.event_count += 1 }
   is_omitted = block.event is some(event) and @omitted_kinds.has(event.kind.bytes)
   if event_id(block) is some(id) {
     if @originals.get(block) is some(original) {
@@ -176,18 +217,28 @@ spec fn is_identified(block: Block) -> Bool {
   block.event is not none and block.id is not none and block.id != ""
 }
 
-spec fn is_replay(earlier: [Block], block: Block) -> Bool {
-  is_identified(block) and earlier.has(block)
+spec fn is_replay(live: [Group], block: Block) -> Bool {
+  is_identified(block) and live.has(block.group())
 }
 
-spec fn as_kept(earlier: [Block], block: Block) -> Block {
-  if is_replay(earlier, block) { Block { id: block.id, event: none } } else { block }
+spec fn is_named(block: Block, omitted: [[u8]]) -> Bool {
+  block.event is some(event) and omitted.has(event.kind.bytes)
 }
 
-spec fn stitched(earlier: [Block], received: [NumberedBlock]) -> [Block] {
+spec fn as_kept(earlier: [Block], block: Block, omitted: [[u8]]) -> [Block] {
+  is_left_out = is_named(block, omitted) or (is_identified(block) and earlier.has(block))
+  if not is_left_out { return [block] }
+  if block.id is none { [] } else { [Block { id: block.id, event: none }] }
+}
+
+spec fn stitched(earlier: [Block], received: [NumberedBlock], omitted: [[u8]]) -> [Block] {
   last = received.last() else return earlier
-  before = stitched(earlier, received[..received.size - 1])
-  before + [as_kept(before, last.block)]
+  before = stitched(earlier, received[..received.size - 1], omitted)
+  before + as_kept(before, last.block, omitted)
+}
+
+spec fn unnamed(received: [NumberedBlock], omitted: [[u8]]) -> [Block] {
+  received.map(numbered => numbered.block).filter(block => not is_named(block, omitted))
 }
 
 spec fn inheriting(blocks: [Block]) -> [Block] { blocks.filter(block => block.id is none) }
@@ -197,36 +248,36 @@ spec fn last_id_in(blocks: [Block]) -> Text {
   last.id else last_id_in(blocks[..blocks.size - 1])
 }
 
-proof fn keeping_leaves_out_replays(kept: [Block], live: [Group], block: Block) {
-  require is_stitched_from(as_groups(kept), live)
-  claim is_stitched_from(as_groups(kept + [as_kept(kept, block)]), live + [block.group()])
-
-  if block.id is some(id) and block.group().message is some(message) {
-    delivery = Delivery { id, has_own_id: true, message }
-    client.no_event_is_lost(deliveries(live), delivery)
-    kept_means_delivered(kept, block, delivery)
+proof fn keeping_what_is_wanted(kept: [Block], live: [Group], block: Block, omitted: [[u8]]) {
+  require is_stitched_from(as_groups(kept), live, omitted)
+  require if is_identified(block) and not is_named(block, omitted) {
+    kept.has(block) == live.has(block.group())
   }
+
+  claim is_stitched_from(
+    as_groups(kept + as_kept(kept, block, omitted)),
+    live + [block.group()],
+    omitted,
+  )
+
+  replay_was_delivered(live, block)
 }
 
-proof fn counting_one_more(kept: [Block], live: [Group], block: Block) {
-  require is_stitched_from(as_groups(kept), live)
+proof fn counting_one_more(live: [Group], block: Block) {
   claim counts_in(deliveries(live + [block.group()]))
     == if checked_id(block) is some(id) {
-      counted(counts_in(deliveries(live)), id, kept.has(block))
+      counted(counts_in(deliveries(live)), id, is_replay(live, block))
     } else {
       counts_in(deliveries(live))
     }
 
-  if block.id is some(id) and block.group().message is some(message) {
-    delivery = Delivery { id, has_own_id: true, message }
-    client.no_event_is_lost(deliveries(live), delivery)
-    kept_means_delivered(kept, block, delivery)
-  }
+  replay_was_delivered(live, block)
 }
 
-proof fn kept_means_delivered(kept: [Block], block: Block, delivery: Delivery) {
-  require delivery.has_own_id, block.group() == Group { id: delivery.id, message: delivery.message }
-  claim kept.has(block) == deliveries(as_groups(kept)).has(delivery)
+proof fn replay_was_delivered(live: [Group], block: Block) {
+  claim if block.id is some(id) and block.group().message is some(message) {
+    live.has(block.group()) == deliveries(live).has(Delivery { id, has_own_id: true, message })
+  }
 
-  if kept.size > 0 { kept_means_delivered(kept[..kept.size - 1], block, delivery) }
+  if live.size > 0 { replay_was_delivered(live[..live.size - 1], block) }
 }

@@ -66,6 +66,20 @@ fn read_history(captures: [cli.File], checks_gaps: Bool, omitted_kinds: [List<u8
   claim if fails { io.read failed _ }
   claim if succeeds { result.received == groups_sent(contents_read()) }
   claim if succeeds { (result.gap_check is not none) == checks_gaps }
+  claim if succeeds {
+    every kind: List<u8> { result.omitted().has(kind) == omitted_kinds.has(kind) }
+  }
+
+  // Each connection has counted just the events in its own capture.
+  claim if succeeds {
+    every at, connection in result.connections {
+      connection.has_counted(
+        groups_sent(contents_read()[..at]),
+        groups_sent(contents_read()[..at + 1]),
+        result.omitted(),
+      )
+    }
+  }
 
   // Each connection is to request the last ID in the captures before its own.
   claim if succeeds {
@@ -80,6 +94,15 @@ fn read_history(captures: [cli.File], checks_gaps: Bool, omitted_kinds: [List<u8
       and stitched.connections.size == done
       and io.read never failed
     invariant (stitched.gap_check is not none) == checks_gaps
+    invariant every kind: List<u8> { stitched.omitted().has(kind) == omitted_kinds.has(kind) }
+    invariant every at, connection in stitched.connections {
+      connection.has_counted(
+        groups_sent(contents_read()[..at]),
+        groups_sent(contents_read()[..at + 1]),
+        stitched.omitted(),
+      )
+    }
+
     invariant stitched.received == groups_sent(contents_read())
     invariant every at, connection in stitched.connections {
       connection.resume.id == last_id(groups_sent(contents_read()[..at]))
@@ -181,7 +204,7 @@ fn main() -> u8 {
     any cli.read<Options>(_, _, _, _, _) returned options {
       identical(captures, options.captures)
         and checks_gaps == options.gaps
-        and omitted_kinds == options.omitted_kinds()
+        and omitted_kinds == options.omit.map(kind => system.raw_name_bytes(kind))
     }
   }
 
