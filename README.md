@@ -2,7 +2,8 @@
 
 Joins the server-sent events from a series of dropped connections into one clean stream, and reports
 which events were replayed and which `Last-Event-ID` each reconnection should have requested.
-With `--gaps` it also reports which numbered events never arrived.
+With `--gaps` it also reports which numbered events never arrived, and with `--omit` it leaves out
+the types of event that you don't want.
 
 ## Running it
 
@@ -33,8 +34,8 @@ refused, and 3 if an output can't be written. If the reader of standard output g
 
 - **A replay** has an `id` line of its own that isn't empty, and the same ID, type and data as an
   earlier such event. An old ID on other content is kept, and reported.
-- **An event with no `id` line** inherits the last ID and is always kept, even in the middle of a
-  replay, since nothing shows whether it's old or new.
+- **An event with no `id` line** inherits the last ID and never counts as a replay, even in the
+  middle of one, since nothing shows whether it's old or new.
 - **The clean stream** has LF endings, and no comments or `retry` lines. The report has the delay.
   A block with only an `id` appears where a later event, or the next connection, depends on that ID.
   So a clean stream can stand in for its captures anywhere in a later run, which writes the same
@@ -42,10 +43,34 @@ refused, and 3 if an output can't be written. If the reader of standard output g
 - **The history is held in memory.** A day at ten events a second (60 MB) takes about a second and
   500 MB. Shorter events take more for their size, and the shortest over 30 times as much.
 
+## Leaving out pings, or any other type
+
+`--omit TYPE` leaves the events of that type out of the clean stream. Repeat it to omit several.
+
+    tmp/stitch --omit ping --omit debug examples/1.sse examples/2.sse
+
+TYPE has to match an event's whole type exactly, as a client sees it. So `ping` doesn't match `Ping`
+or `ping2`, a comma is just part of the name, and `message` also matches an event that names no
+type. Naming a type twice, or one that never comes, is fine. An empty TYPE is a wrong command line.
+
+Each `Received` line and the `In all` line then end with a third count, even when it's 0:
+
+    Received 4 events: 2 kept, 1 replayed, 1 omitted
+
+- **A replay** is counted and reported as a replay, whatever its type. Any other delivered event of
+  a named type counts as omitted, and gets no `kept ID` line. A cut-off event is reported as usual,
+  and isn't counted.
+- **An omitted event's ID still counts.** It's requested if it was the last, and `--gaps` checks it.
+  If a kept event inherits it, or it's the last of all, the stream has it in a block with only an
+  `id`, which gives a client no event.
+- **A clean stream made with `--omit`** can stand in for its captures only in a run that omits those
+  types too. `--gaps` on such a stream takes the omitted numbers for missing ones.
+
 ## Finding events that never arrived
 
-`--gaps` is for servers that number their events one by one. It checks each delivered event, kept or
-replayed, whose own ID is 1 to 18 ASCII digits, so `007` is number 7. Nothing else affects it.
+`--gaps` is for servers that number their events one by one. It checks each delivered event, whether
+kept, replayed or omitted, whose own ID is 1 to 18 ASCII digits, so `007` is number 7. Nothing else
+affects it.
 
 The first checked event begins a *count*, which carries across connections. For each later one, the
 first row that fits applies, and its words go among the connection's findings.
@@ -97,15 +122,19 @@ apart from its code too, in src/counting.stet.
 
 **Joining**
 - Every capture on the command line is read once and joined, in the order given.
-- The history keeps every decoded event in order, apart from replays. An event that inherits its ID
-  is kept every time, and no event with a nonempty ID of its own is kept twice.
+- The history keeps every decoded event in order, apart from replays and the types that `--omit`
+  names. Any other event that inherits its ID is kept every time, and no event with a nonempty ID of
+  its own is kept twice.
+- Each connection's numbers of events received, replayed and omitted are exact for its capture, and
+  the rest are just those kept. So each event is counted once.
 - The ID that the history records for each connection to request is the last one in the captures
   before it, and so is the one for the next connection.
 
 **Writing**
 - A client that reads the writer's bytes gets the events that it would have got from the captures,
-  less the replays. Each has the type, data and ID that it had, even an inherited one, and the
-  client ends with the same last ID.
+  in order, less the replays and the named types. Each has the type, data and ID that it had, even
+  an inherited one, and the client ends with the same last ID.
+- That client gets no event of a type that `--omit` names.
 - A client that has read other streams first gets from those bytes what it would from the history.
 - The writer and the report are given that whole history. A run whose command line is accepted
   exits with 0 only if both have finished, and neither write has failed.
@@ -140,8 +169,9 @@ even if that leads to a capture.
 
 ## What's only tested
 
-- **The report's text:** the IDs as they're printed, the counts, the lists of replays and reused
-  IDs, which lines are named, and carrying the retry delay across connections.
+- **The report's text:** the IDs and counts as they're printed, the totals, the lists of replays and
+  reused IDs, which lines are named, and carrying the retry delay across connections.
+- **That an empty TYPE is refused,** and that `--omit` leaves the report's other lines alone.
 - **What `--gaps` prints:** the findings, that each missing range gets its line, their order and
   places, the two totals, and the ID to recover from.
 - **That `--gaps` leaves the report's other lines alone,** and the stream the same byte for byte.
@@ -155,3 +185,4 @@ of its own, on generated captures and on a sample that's cut at every byte. They
 while the command saves, fill the disk, redirect the outputs in each way, and run a day of traffic
 through the built program. `--gaps` has a model of its own, and its days of traffic have late events
 in rising, falling and random order, the widest gap, and a restart after every other event.
+The models also check `--omit`, alone and with `--gaps`, and it has a day with a third of pings.
