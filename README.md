@@ -112,49 +112,57 @@ The proofs go by a statement of the WHATWG format in src/standard.stet, and of a
 src/client.stet. Neither shares code with the decoder or the writer. The rule for `--gaps` is stated
 apart from its code too, in src/counting.stet.
 
+The command decodes each capture, joins them into one *history* in memory, and makes the clean
+stream and the report from that. A *replay* is as defined above, so a new event with the same ID,
+type and data as an old one counts as one, and is left out.
+
 **Decoding**
 - Any capture decodes to just the events, IDs and retry delay that the format gives it.
 - An event that gets its blank line is delivered in its place, with the ID, type and data lines that
-  were sent. If it has no `id` line, it's decoded as having none.
-- Until a blank line comes, nothing more that a connection sends gives an event or an ID.
-- The same lines decode alike with any legal mix of LF, CR and CR LF, down to the line numbers, the
-  retry delay and the cut-off line.
+  were sent. If it has no `id` line, it gets no ID of its own.
+- An event that's cut off before its blank line is never delivered, and its ID doesn't count.
+- Which line endings a capture has, in any legal mix of LF, CR and CR LF, makes no difference to
+  what's decoded.
 
 **Joining**
 - Every capture on the command line is read once and joined, in the order given.
 - The history keeps every decoded event in order, apart from replays and the types that `--omit`
-  names. Any other event that inherits its ID is kept every time, and no event with a nonempty ID of
-  its own is kept twice.
+  names.
+- An event that inherits its ID is never taken for a replay. No event with a nonempty ID of its own
+  is kept twice.
 - Each connection's numbers of events received, replayed and omitted are exact for its capture, and
   the rest are just those kept. So each event is counted once.
-- The ID that the history records for each connection to request is the last one in the captures
-  before it, and so is the one for the next connection.
+- The ID to request, for each connection and for the next one, is the last ID in the captures before
+  it.
 
 **Writing**
-- A client that reads the writer's bytes gets the events that it would have got from the captures,
+- A client that reads the clean stream gets the events that it would have got from the captures,
   in order, less the replays and the named types. Each has the type, data and ID that it had, even
   an inherited one, and the client ends with the same last ID.
 - That client gets no event of a type that `--omit` names.
-- A client that has read other streams first gets from those bytes what it would from the history.
-- The writer and the report are given that whole history. A run whose command line is accepted
-  exits with 0 only if both have finished, and neither write has failed.
-- No file is saved but `--out` and `--report`, and each only after the check below has passed.
+- The clean stream says just what the history does, even to a client that already has a last ID from
+  another stream.
+- The clean stream and the report are both made from the whole history. A run whose command line is
+  accepted exits with 0 only if both were finished, and neither write failed.
+- No file is saved but `--out` and `--report`, and each only after the run-time check below.
 
 **Gaps**
-- The check runs just when `--gaps` is given. It sorts the events that a client would have got from
-  the captures into counts, by the rule above.
+- Gaps are looked for just when `--gaps` is given. The delivered events are put into counts by the
+  table above.
 - Between a count's first number and its highest, each number was either delivered in that count or
   is in exactly one of the count's missing ranges, and never both. No other number is in one, and
-  the numbers just below and just above each range were delivered.
+  the numbers just below and just above each range were delivered. A count isn't always one run of
+  the server, so "What the captures can't show" still applies.
 - There's an ID to recover from just when the last count has something missing. It's the number just
   below the lowest missing one, with as many digits as it first had in that count.
-- A run that writes both outputs exits with 1 if the check has a missing range, and otherwise with
+- A run that writes both outputs exits with 1 if any count has a missing range, and otherwise with
   0. No failure gives 1.
 - What's proved of joining and writing holds with `--gaps` too, so it can't change or move an event.
 
-**Where the proofs stop.** They end at the bytes that the writer hands on, and at the history and
-the missing ranges that the report is made from. They trust Stet's library to read the command line,
-read and save files, and repair invalid UTF-8. They say nothing of a run that runs out of memory.
+**Where the proofs stop.** They cover the clean stream's bytes until they're handed over to be saved
+or printed. They cover the IDs, numbers of events and missing ranges that the report is made from,
+but not its text. They trust Stet's library to read the command line, read and save files, and
+repair invalid UTF-8. They say nothing of a run that runs out of memory.
 
 ## What's checked at run time
 
@@ -170,12 +178,14 @@ even if that leads to a capture.
 ## What's only tested
 
 - **The report's text:** the IDs and counts as they're printed, the totals, the lists of replays and
-  reused IDs, which lines are named, and carrying the retry delay across connections.
+  reused IDs, the line numbers, and carrying the retry delay across connections.
+- **That the report tells you of each cut-off event.**
 - **That an empty TYPE is refused,** and that `--omit` leaves the report's other lines alone.
 - **What `--gaps` prints:** the findings, that each missing range gets its line, their order and
   places, the two totals, and the ID to recover from.
 - **That `--gaps` leaves the report's other lines alone,** and the stream the same byte for byte.
-- **That the writer's bytes reach the file or standard output,** and that a save is all or nothing.
+- **That the clean stream's bytes reach the file or standard output,** and that a save is all or
+  nothing.
 - **That a run with good captures and outputs succeeds.** It's only proved that a failure comes from
   the command line, a failed read, or the step that checks and writes the outputs.
 - **That a clean stream can stand in for its captures.**
