@@ -41,3 +41,61 @@ all but the last. Here `1:up` is an event with ID 1 and data `up`, and `|` is a 
 7. **An option whose value is forgotten takes the first capture.** `stitch --out c*` replaces `c1`
    with the clean stream of `c2`, and `stitch --omit *.sse` leaves the first capture unread. Neither
    is refused. Many commands do this, but a capture can't be made again.
+
+## 2027-01-06, at 11b3a0a: one minor bug
+
+This review looked where the one above didn't.
+
+### The bug: one named pipe for both outputs loses the report, or hangs
+
+    seq 50000 | awk '{print "id: " $1 "\ndata: x\n"}' > a
+    mkfifo p
+    cat p > got &
+    stitch a --out p --report p
+
+**The right answer** is the stream and then the report in `got`, with exit code 0. NOTES.md gives that
+order for two printed outputs, and `stitch a > p 2> p` did so in 50 runs of 50. It would also be right
+to refuse with 2 before writing, as for one regular file. README.md gives 0 only once both are written.
+
+**What it did** varied, though the reader always read to the end. The stream was always whole. In 50 runs:
+
+| Runs | Outcome |
+|-|-|
+| 18 | No report, no message, and exit code 0 |
+| 13 | No report, and it hung until it was stopped. In another run it was still waiting after a minute |
+| 18 | No report, `can't write "p": it's closed`, and exit code 3 |
+| 1 | Both outputs, and exit code 0 |
+
+A small trial hides it: with 10 events all 50 runs were right, and with 1,000 events 49 were. It's minor
+because few users would name one pipe twice, and no capture is harmed.
+
+### What else was tried, and was right
+
+- **Slow and odd streams:** a writer or a reader that stalls for over five minutes, on each input and
+  output; sockets, terminals and non-blocking pipes as outputs; stopping and continuing in mid-write.
+  A socket as `/dev/stdin` is refused with 2.
+- **The command line:** repeated, joined and one-dash options, `--`, and 19 odd TYPEs, such as URLs,
+  folder names and one of 9,000 bytes.
+- **Files:** names with newlines, invalid UTF-8 or 255 bytes; `..` through a link; link loops; a deleted
+  working folder; a private output, which stays private. With eight runs saving to the same names at
+  once, the stream was always one run's, whole, though the report could be another's.
+- **Every Unicode character** but NUL, CR and LF, as an ID, a type and data. Each came through the
+  stream unchanged, and could be read back from the report's JSON strings.
+- **Size:** events that differ only in their type or in the middle of long text, 50 million blank lines,
+  and 20,000 captures in as many folders each took under 3 seconds. A 4.4 GB capture took 21 seconds
+  and 13 GB. A server that replays from the top on each of 240 connections (17 million events) took
+  14 seconds and 4 GB, and gave a report of 1.3 GB.
+
+### For the owner to decide
+
+These were seen too, and follow the seven above. None breaks SPEC.md.
+
+8. **An old clean stream can be picked up as a capture.** After `stitch *.sse --out clean.sse`, a later
+   `stitch *.sse` reads `clean.sse` last. Its events with no ID come out twice, and the next connection
+   is told to request an old ID. Only the report's list of connections and replays gives it away.
+9. **Two connections in one file turn a cut-off event into a wrong one.** This is what `curl -N … >> all`
+   in a loop saves. If one ends in `id: 3`, `data: cu` and the next begins with `id: 4`, `data: d`, the
+   stream has an event 3 whose first data line is `cuid: 4`, with no finding. README.md asks for one file
+   per connection, but doesn't say what happens otherwise.
+10. **Ctrl-C during a save leaves a hidden partial copy,** such as `.clean.sse.….saving~`, which can be
+    as large as the stream. `--out` itself is unharmed, and the next save to it removes the copy.
