@@ -631,3 +631,52 @@ test "a type may have spaces, a dash or any other character" with scenarios {
 test "--help describes --omit" with scenarios {
   with_tool(() => { expect run_command("--help").stdout.contains("--omit TYPE") })
 }
+
+fn event(id: Str) -> Text { "id: {id}\ndata: e{id}\n\n" }
+
+fn forgotten_value(option: Str, value: Str) -> CommandResult {
+  CommandResult {
+    exit_code: 2,
+    stderr: "stitch: \"{value}\" looks like a capture, and not a value for {option} (see --help)\n",
+  }
+}
+
+test "a capture that's taken for a forgotten value is refused, and kept" with scenarios {
+  (option, names) = each(
+    ("--out", "c1 c2"),
+    ("--report", "log/08.sse log/09.sse log/10.sse"),
+    ("--omit", "1.sse 2.sse"),
+  )
+  files = names.words().map(name => (name, "retry: 500\n{event(name)}"))
+  with_tool(() => {
+    for (name, content) in files { write_file(name, content) }
+    expect run_command("{option} {names}") == forgotten_value(option, files[0].0)
+    for (name, content) in files { expect read_file(name) == content }
+    expect run_command(names).stdout == names.words().map(name => event(name)).join("")
+  })
+}
+
+test "a run that saves to the next name in a series can be repeated" with scenarios {
+  listing = """
+    Connection 1: "day1.sse"
+      Should have requested no Last-Event-ID
+      Received 2 events: 2 kept, 0 replayed
+    Connection 2: "new.sse"
+      Should have requested Last-Event-ID "2"
+      Received 2 events: 1 kept, 1 replayed
+      Line 1: discarded ID "2", a replay of connection 1, line 4
+    In all, 4 events: 3 kept, 1 replayed
+    The next connection should request Last-Event-ID "3"
+
+    """
+
+  with_tool(() => {
+    write_file("day1.sse", event("1") + event("2"))
+    write_file("new.sse", event("2") + event("3"))
+    for _ in 0..2 {
+      expect run_command("day1.sse new.sse --out day2.sse --report /dev/stdout")
+        == CommandResult { stdout: listing }
+      expect read_file("day2.sse") == event("1") + event("2") + event("3")
+    }
+  })
+}
