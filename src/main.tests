@@ -4,6 +4,7 @@ import server/scenarios {
   start_command, write_file,
 }
 import ./browser { Browser, without_kinds, without_replays }
+import ./names_model
 import ./report_model
 
 const first =
@@ -677,6 +678,88 @@ test "a run that saves to the next name in a series can be repeated" with scenar
       expect run_command("day1.sse new.sse --out day2.sse --report /dev/stdout")
         == CommandResult { stdout: listing }
       expect read_file("day2.sse") == event("1") + event("2") + event("3")
+    }
+  })
+}
+
+table Valued   | typed: Str | long: Str {
+  out          | "--out"    | "--out"
+  short_out    | "-o"       | "--out"
+  report       | "--report" | "--report"
+  short_report | "-r"       | "--report"
+  omit         | "--omit"   | "--omit"
+}
+
+// What's in a series of names before and after the number.
+table Series | stem: Str       | ending: Str {
+  bare       | ""              | ""
+  lettered   | "c"             | ".sse"
+  dated      | "log2/é-01-06_" | ".v1"
+}
+
+type Width = Int where 1 <= it <= 30
+
+// A later value for the same option would leave the first capture unread, though unharmed.
+test "no capture in a series is lost, whichever option's value is forgotten before a *" (
+  option: Valued,
+  series: Series,
+  numbers: List<u16>,
+  width: Width,
+  is_given_again: Bool,
+) with scenarios {
+  names = Set.of(numbers + [9, 10])
+    .map(number => { "{series.stem}{Int(number).zero_pad(width)}{series.ending}" })
+    .sorted()
+  again = if is_given_again { "{option.typed} new" } else { "" }
+  with_tool(() => {
+    for name in names { write_file(name, event(name)) }
+    expect run_command("{option.typed} {names.join(" ")} {again}")
+      == forgotten_value(option.long, names[0])
+    for name in names { expect read_file(name) == event(name) }
+    expect read_file("new") is none
+  })
+}
+
+table Name     | text: Str {
+  one          | "c1"
+  padded_one   | "c01"
+  two          | "c2"
+  ten          | "c10"
+  no_number    | "c"
+  other_stem   | "d2"
+  other_ending | "c2x"
+}
+
+type Entry = file | folder | missing
+
+// A capture that can't be read doesn't hide the refusal.
+test "a value is refused just when the model says so" (
+  option: Valued,
+  value: Name,
+  oldest: Name,
+  later: List<Name>,
+  entries: [Entry; 7],
+) with scenarios {
+  captures = [oldest] + later
+  files = Name.all.filter(name => entries[Int(name)] == :file)
+  is_refused = files.has(value)
+    and captures.any(name => files.has(name) and names_model.is_refused(value.text, name.text))
+  with_tool(() => {
+    for name in Name.all {
+      match entries[Int(name)] {
+        :file => write_file(name.text, event(name.text))
+        :folder => write_file("{name.text}/inside", "")
+        :missing => {}
+      }
+    }
+
+    run = run_command("{captures.map(name => name.text).join(" ")} {option.typed} {value.text}")
+    expect (run == forgotten_value(option.long, value.text)) == is_refused
+    if is_refused {
+      for name in files { expect read_file(name.text) == event(name.text) }
+    } else if captures.all(name => files.has(name) and name != value) {
+      is_unwritable = option != :omit and entries[Int(value)] == :folder
+      expect run.exit_code == if is_unwritable { 3 } else { 0 }
     }
   })
 }
