@@ -8,34 +8,41 @@ import ./capture
 import ./clean_stream
 import ./client { last_id }
 import ./history { History }
+import ./names
 import ./report
 import ./standard { Group, groups_in, lines_in }
 
 // Joins the server-sent events from a series of connections into one stream, without replays.
 // Reports what each connection should have requested.
 data Options {
-  captures: Captures,  // what each connection received, oldest first
-  out: cli.File?,      // save the stream here, instead of printing it
-  report: cli.File?,   // save the report here, instead of printing it on standard error
-  gaps: Bool,          // report the numbered events that never arrived
-  omit: List<Kind>,    // leave the events of this type out of the stream
+  captures: Captures,      // what each connection received, oldest first
+  out: List<cli.File>,     // save the stream to the last PATH given, instead of printing it
+  report: List<cli.File>,  // save the report to the last PATH given, instead of standard error
+  gaps: Bool,              // report the numbered events that never arrived
+  omit: List<Kind>,        // leave the events of this type out of the stream
 }
 
 type Captures = List<cli.File> where it.size > 0
-type Kind = Text where not it.is_empty(), "the type is empty"
+type Kind = cli.Setting where not it.text().is_empty(), "the type is empty"
 
 Options is cli.Cli {
   captures as "CAPTURE", out as "-o --out", report as "-r --report", omit as "--omit TYPE"
 }
 
+// Only the last value is used. The others are kept because one of them may be a capture.
+fn Options.stream_file(self) -> cli.File? { @out.last() }
+fn Options.report_file(self) -> cli.File? { @report.last() }
+
 // These name a printed output too, because the shell may have sent it to any file.
-fn Options.stream_path(self) -> Path { @out?.path() else "/dev/stdout" }
-fn Options.report_path(self) -> Path { @report?.path() else "/dev/stderr" }
+fn Options.stream_path(self) -> Path { @stream_file()?.path() else "/dev/stdout" }
+fn Options.report_path(self) -> Path { @report_file()?.path() else "/dev/stderr" }
 
 // An argument comes with some of its bytes escaped, and a type has to match it as it was typed.
-fn Options.omitted_kinds(self) -> List<List<u8>> { @omit.map(kind => system.raw_name_bytes(kind)) }
+fn Options.omitted_kinds(self) -> List<List<u8>> {
+  @omit.map(kind => system.raw_name_bytes(kind.text()))
+}
 
-fn Options.prints_both(self) -> Bool { is_printed(@out) and is_printed(@report) }
+fn Options.prints_both(self) -> Bool { is_printed(@stream_file()) and is_printed(@report_file()) }
 
 fn is_printed(output: cli.File?) -> Bool {
   file = output else return true
@@ -53,8 +60,32 @@ claim never uses files except [files.read, io.save_or_print]
 claim never uses io.save_or_print except [write_outputs]
 
 // A capture may be a pipe, which a second read would find empty.
-claim never uses files.read except [io.read, is_one_file, io.save_or_print]
+claim never uses files.read except [io.read, is_one_file, is_regular_file, io.save_or_print]
 claim never uses io.read except [read_history]
+
+// A TYPE needn't be a possible name, so one that can't be looked up isn't an error.
+fn is_regular_file(path: Path) -> Bool {
+  found = io.stat(path) catch _ { return false }
+  found is some(stat) and stat.kind == :file
+}
+
+// In `--out c*`, the option takes the first capture for its value.
+fn check_values(options: Options) {
+  for file in options.out { check_value("--out", file.setting(), options.captures) }
+  for file in options.report { check_value("--report", file.setting(), options.captures) }
+  for kind in options.omit { check_value("--omit", kind.setting(), options.captures) }
+}
+
+// The names are compared first, so that an ordinary TYPE is never looked up as a file.
+fn check_value(option: Literal, value: system.Setting, captures: [cli.File]) {
+  for file in captures {
+    if not names.is_earlier_in_series(value, file.text()) { continue }
+    if not is_regular_file("{value}") { return }
+    if is_regular_file(file.path()) {
+      fail cli.invalid("stitch", "{value} looks like a capture, and not a value for {option}")
+    }
+  }
+}
 
 fn read_history(captures: [cli.File], checks_gaps: Bool, omitted_kinds: [List<u8>]) -> History {
   // Each capture is read once, in the order given, and the history joins all that they held.
@@ -164,9 +195,10 @@ fn write_outputs(options: Options, stitched: History) {
   // The first save is to the stream's file, and the second to the report's.
   claim before io.save_or_print(path, _) {
     if io.save_or_print.calls.size == 0 {
-      path == options.out?.path()
+      path == options.stream_file()?.path()
     } else {
-      path == options.report?.path() or (options.prints_both() and path == options.out?.path())
+      path == options.report_file()?.path()
+        or (options.prints_both() and path == options.stream_file()?.path())
     }
   }
 
@@ -183,7 +215,7 @@ fn write_outputs(options: Options, stitched: History) {
   claim if succeeds { clean_stream.write returned _ and report.text returned _ }
 
   check_outputs(options)
-  io.save_or_print(options.out?.path(), add => clean_stream.write(stitched.blocks, add))
+  io.save_or_print(options.stream_file()?.path(), add => clean_stream.write(stitched.blocks, add))
 
   // A link from one output to the other can only be seen once the stream's file exists.
   check_outputs(options)
@@ -191,10 +223,10 @@ fn write_outputs(options: Options, stitched: History) {
 
   // After `> f 2> f` each standard stream starts at the top of f, so only one of them can be used.
   if options.prints_both() and is_one_file(options.stream_path(), options.report_path()) {
-    return io.save_or_print(options.out?.path(), add => add(text))
+    return io.save_or_print(options.stream_file()?.path(), add => add(text))
   }
 
-  if options.report is some(file) { return io.save_or_print(file.path(), add => add(text)) }
+  if options.report_file() is some(file) { return io.save_or_print(file.path(), add => add(text)) }
   if Stderr.write(text) is :failed(reason) { fail io.Error { path: "standard error", reason } }
 }
 
@@ -204,7 +236,7 @@ fn main() -> u8 {
     any cli.read<Options>(_, _, _, _, _) returned options {
       identical(captures, options.captures)
         and checks_gaps == options.gaps
-        and omitted_kinds == options.omit.map(kind => system.raw_name_bytes(kind))
+        and omitted_kinds == options.omit.map(kind => system.raw_name_bytes(kind.text()))
     }
   }
 
@@ -213,10 +245,17 @@ fn main() -> u8 {
       and any cli.read<Options>(_, _, _, _, _) returned given { identical(options, given) }
   }
 
+  // Nothing is read or written until the options' values have been checked.
+  claim before read_history(_, _, _) { check_values returned _ }
+
   claim read_history.calls.size <= 1 and write_outputs.calls.size <= 1
   claim if result == 0 { write_outputs returned _ or cli.read failed _ }
   claim if result != 0 {
-    cli.read failed _ or read_history failed _ or write_outputs failed _ or write_outputs returned _
+    cli.read failed _
+      or check_values failed _
+      or read_history failed _
+      or write_outputs failed _
+      or write_outputs returned _
   }
 
   // Once both outputs are written, the code says whether anything is missing. No failure gives 1.
@@ -227,6 +266,7 @@ fn main() -> u8 {
   claim if result == 1 { write_outputs returned _ }
 
   options = cli.read<Options>("stitch") catch e { return cli.report(e) }
+  check_values(options) catch e { return cli.report(e) }
   stitched = read_history(options.captures, options.gaps, options.omitted_kinds()) catch e {
     return io.report(2, "stitch: {e}")
   }

@@ -66,6 +66,25 @@ expect_exit 2 sh -c '"$PROGRAM" first second >> first'
 cmp first untouched
 expect_exit 2 sh -c '"$PROGRAM" first second --report both > both'
 
+# A value that looks like a capture is refused however it's given, even through a link.
+cp first c1
+cp second c2
+ln -s c1 c0
+for words in '--out c?' '-r c?' '--omit c?' '--omit=c0 c2' '-oc0 c2' '--report=c0 c2 -r new'; do
+  expect_exit 2 "$PROGRAM" $words
+  expect_text err '"c0" looks like a capture'
+  cmp c1 first
+  [ ! -s out ]
+done
+
+# A pipe isn't a capture that could be lost, and a TYPE needn't be a possible name.
+mkfifo pipe1
+cp first pipe2
+for type in pipe1 "pipe$(printf '%09000d' 1)" http://example/1 /dev/zero; do
+  expect_exit 0 "$PROGRAM" "--omit=$type" pipe2
+  head -n 1 err | grep -q '^Connection 1'
+done
+
 # A full disk is an error, whichever output it stops.
 if [ -c /dev/full ]; then
   expect_exit 3 sh -c '"$PROGRAM" first second > /dev/full'
