@@ -763,3 +763,101 @@ test "a value is refused just when the model says so" (
     }
   })
 }
+
+// Gives each capture one event, and returns the command's operands.
+fn write_events(names: [Str], ids: [Int]) -> Text {
+  for at, name in names { write_file(name, event("{ids[at]}")) }
+  names.join(" ")
+}
+
+test "the first capture that may be out of order gets a warning, and stays where it is"
+    with scenarios {
+  listing = """
+    Connection 1: "1.sse"
+      Should have requested no Last-Event-ID
+      Received 1 event: 1 kept, 0 replayed
+    Connection 2: "10.sse"
+      Should have requested Last-Event-ID "1"
+      Received 1 event: 1 kept, 0 replayed
+    Connection 3: "2.sse"
+      Should have requested Last-Event-ID "10"
+      Received 1 event: 1 kept, 0 replayed
+    Connection 4: "20.sse"
+      Should have requested Last-Event-ID "2"
+      Received 1 event: 1 kept, 0 replayed
+    Connection 5: "3.sse"
+      Should have requested Last-Event-ID "20"
+      Received 1 event: 1 kept, 0 replayed
+    The captures may be out of order: "2.sse" comes after "10.sse"
+    In all, 5 events: 5 kept, 0 replayed
+    The next connection should request Last-Event-ID "3"
+
+    """
+
+  ids = [1, 10, 2, 20, 3]
+  with_tool(() => {
+    arguments = write_events(["1.sse", "10.sse", "2.sse", "20.sse", "3.sse"], ids)
+    expect_outputs(arguments, ids.map(id => event("{id}")).join(""), listing)
+  })
+}
+
+test "the warning goes by the first number that differs, and leaves --gaps alone" with scenarios {
+  listing = """
+    Connection 1: "d6-10"
+      Should have requested no Last-Event-ID
+      Received 1 event: 1 kept, 0 replayed
+    Connection 2: "d7-1"
+      Should have requested Last-Event-ID "1"
+      Received 1 event: 1 kept, 0 replayed
+    Connection 3: "d7-10"
+      Should have requested Last-Event-ID "2"
+      Received 1 event: 1 kept, 0 replayed
+      Line 1: skipped IDs 3 to 4
+    Connection 4: "d7-9"
+      Should have requested Last-Event-ID "5"
+      Received 1 event: 1 kept, 0 replayed
+      Line 1: ID 3 came late
+    The captures may be out of order: "d7-9" comes after "d7-10"
+    In all, 4 events: 4 kept, 0 replayed
+    Missing ID 4, skipped at connection 3, line 1
+    Events checked: 4 of 4. IDs missing: 1
+    To recover, request Last-Event-ID "3"
+    The next connection should request Last-Event-ID "3"
+
+    """
+
+  with_tool(() => {
+    arguments = write_events(["d6-10", "d7-1", "d7-10", "d7-9"], [1, 2, 5, 3])
+    expect run_command("--gaps --out clean.sse --report /dev/stdout {arguments}")
+      == CommandResult { exit_code: 1, stdout: listing }
+  })
+}
+
+test "a number has to be both lower and shorter to get a warning" with scenarios {
+  listing = """
+    Connection 1: "c63"
+      Should have requested no Last-Event-ID
+      Received 1 event: 1 kept, 0 replayed
+    Connection 2: "c62"
+      Should have requested Last-Event-ID "1"
+      Received 1 event: 1 kept, 0 replayed
+    Connection 3: "b7"
+      Should have requested Last-Event-ID "2"
+      Received 1 event: 1 kept, 0 replayed
+    Connection 4: "b008"
+      Should have requested Last-Event-ID "3"
+      Received 1 event: 1 kept, 0 replayed
+    Connection 5: "b9"
+      Should have requested Last-Event-ID "4"
+      Received 1 event: 1 kept, 0 replayed
+    In all, 5 events: 5 kept, 0 replayed
+    The next connection should request Last-Event-ID "5"
+
+    """
+
+  ids = [1, 2, 3, 4, 5]
+  with_tool(() => {
+    arguments = write_events(["c63", "c62", "b7", "b008", "b9"], ids)
+    expect_outputs(arguments, ids.map(id => event("{id}")).join(""), listing)
+  })
+}
