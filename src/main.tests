@@ -169,10 +169,15 @@ fn omit_options(omitted: [Str]) -> Text { omitted.map(kind => " --omit {kind}").
 
 // Runs the command on these captures, and compares all that it writes with the models.
 fn expect_as_modeled(captures: [List<u8>], omitted: [Str] = []) {
+  names = List.filled_by(captures.size, at => "{at}")
+  expect_named_as_modeled(names.map(name => name[..]), captures, omitted)
+}
+
+fn expect_named_as_modeled(names: [Str], captures: [List<u8>], omitted: [Str] = []) {
   var live = Browser {}, arguments = omit_options(omitted)
   for at, bytes in captures {
-    write_file("{at}", bytes)
-    arguments.add(" {at}")
+    write_file(names[at], bytes)
+    arguments.add(" {names[at]}")
     _ = live.receive(bytes)
   }
 
@@ -182,14 +187,14 @@ fn expect_as_modeled(captures: [List<u8>], omitted: [Str] = []) {
   expect afterward.receive(run.stdout).cut_off_line is none
   kept = without_kinds(without_replays(live.deliveries), omitted)
   expect afterward == Browser { last_id: live.last_id, deliveries: kept }
-  expect run.stderr == report_model.expected_report(captures, omitted: omitted)
+  expect run.stderr == report_model.expected_report(names, captures, omitted: omitted)
 
   // --gaps leaves the stream alone, and only adds lines to the report.
   checked = run_command("--gaps{arguments}")
   expect checked.stdout == run.stdout
   expect checked.stderr.lines().filter(line => not is_about_gaps(line)) == run.stderr.lines()
   expect checked.stderr
-    == report_model.expected_report(captures, checks_gaps: true, omitted: omitted)
+    == report_model.expected_report(names, captures, checks_gaps: true, omitted: omitted)
   expect checked.exit_code == if checked.stderr.contains("\nMissing") { 1 } else { 0 }
 }
 
@@ -694,10 +699,15 @@ table Valued   | typed: Str | long: Str {
 table Series | stem: Str       | ending: Str {
   bare       | ""              | ""
   lettered   | "c"             | ".sse"
+  tagged     | "c"             | "_eu"
   dated      | "log2/é-01-06_" | ".v1"
 }
 
 type Width = Int where 1 <= it <= 30
+
+fn Series.name_of(self, number: Int, width: Width) -> Text {
+  "{@stem}{number.zero_pad(width)}{@ending}"
+}
 
 // A later value for the same option would leave the first capture unread, though unharmed.
 test "no capture in a series is lost, whichever option's value is forgotten before a *" (
@@ -707,9 +717,7 @@ test "no capture in a series is lost, whichever option's value is forgotten befo
   width: Width,
   is_given_again: Bool,
 ) with scenarios {
-  names = Set.of(numbers + [9, 10])
-    .map(number => { "{series.stem}{Int(number).zero_pad(width)}{series.ending}" })
-    .sorted()
+  names = Set.of(numbers + [9, 10]).map(number => series.name_of(number, width)).sorted()
   again = if is_given_again { "{option.typed} new" } else { "" }
   with_tool(() => {
     for name in names { write_file(name, event(name)) }
@@ -860,4 +868,26 @@ test "a number has to be both lower and shorter to get a warning" with scenarios
     arguments = write_events(["c63", "c62", "b7", "b008", "b9"], ids)
     expect_outputs(arguments, ids.map(id => event("{id}")).join(""), listing)
   })
+}
+
+test "there's a warning just when * has put a series in the wrong order" (
+  series: Series,
+  numbers: List<u16>,
+  width: Width,
+) with scenarios {
+  order = Set.of(numbers + [9])
+    .map(number => Int(number))
+    .sorted_by(number => series.name_of(number, width))
+  names = order.map(number => series.name_of(number, width))
+  with_tool(() => {
+    run = run_command(write_events(names.map(name => name[..]), order))
+    expect run.exit_code == 0 and run.stdout == order.map(id => event("{id}")).join("")
+    expect run.stderr.count("may be out of order") == if order.is_sorted() { 0 } else { 1 }
+  })
+}
+
+test "the models agree on captures with any names, in any order" (oldest: Name, later: List<Name>)
+    with scenarios {
+  names = ([oldest] + later).map(name => name.text)
+  with_tool(() => expect_named_as_modeled(names, names.map(name => event(name).into_bytes())))
 }

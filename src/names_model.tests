@@ -25,3 +25,12 @@ fn are_alike(a: Str, b: Str) -> Bool { a != b and taken_apart(a).0 == taken_apar
 pub fn is_refused(value: Str, capture: Str) -> Bool {
   are_alike(value, capture) and value.bytes.less(capture.bytes)
 }
+
+pub fn is_suspect(name: Str, previous: Str) -> Bool {
+  if not are_alike(name, previous) { return false }
+  own = taken_apart(name).1
+  earlier = taken_apart(previous).1
+  var at = 0
+  while own[at] == earlier[at] { at += 1 }
+  own[at].size < earlier[at].size and own[at].pad_start(earlier[at].size, '0') < earlier[at]
+}

@@ -103,7 +103,7 @@ test "the report matches the model's for every order of a few events, with two s
     var stitched = History(checks_gaps: true)
     stitched.add_connection(capture.decode(sent))
     expect text(stitched, ["0"])
-      == report_model.expected_report([copy sent.bytes], checks_gaps: true)
+      == report_model.expected_report(["0"], [copy sent.bytes], checks_gaps: true)
   }
 }
 

@@ -1,18 +1,20 @@
 // A slow model of the report, which works from what the model browser saw. It shares no code with
-// the program. It names each capture by its position, and doesn't escape IDs.
+// the program. It doesn't escape IDs or names.
 import ./browser { Browser, Delivery, without_kinds, without_replays }
 import ./gaps_model { GapModel }
+import ./names_model { is_suspect }
 
 data Sighting { delivery: Delivery, connection: Int, line: Int }
 
 pub fn expected_report(
+  names: [Str],
   captures: [List<u8>],
   checks_gaps: Bool = false,
   omitted: [Str] = [],
 ) -> Text {
   var live = Browser {}, seen = List<Sighting>(), gaps = GapModel(), report = ""
   for at, bytes in captures {
-    report.add("Connection {at + 1}: \"{at}\"\n  Should have requested {request(live)}\n")
+    report.add("Connection {at + 1}: \"{names[at]}\"\n  Should have requested {request(live)}\n")
     before = live.deliveries
     visit = live.receive(bytes)
     report.add("  Received {counts(before, live.deliveries, omitted)}\n")
@@ -30,6 +32,14 @@ pub fn expected_report(
 
     if visit.cut_off_line is some(line) {
       report.add("  Line {line}: cut off before its blank line, and not delivered\n")
+    }
+  }
+
+  for at in 1..names.size {
+    if is_suspect(names[at], names[at - 1]) {
+      report.add("The captures may be out of order: ")
+      report.add("\"{names[at]}\" comes after \"{names[at - 1]}\"\n")
+      break
     }
   }
 
