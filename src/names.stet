@@ -8,6 +8,19 @@ pub fn is_earlier_in_series(name: Str, other: Str) -> Bool {
   name < other and first_difference(name, other) is not none
 }
 
+// Whether the names are alike, and `name` seems to belong before the one that it follows, as when
+// `*` has put c2 after c10. A lower number that's no shorter can't have got there that way.
+pub fn is_suspect(name: Str, previous: Str) -> Bool {
+  (own, earlier) = first_difference(name, previous) else return false
+  own.size < earlier.size and is_lower(own, earlier)
+}
+
+fn is_lower(a: [u8], b: [u8]) -> Bool {
+  a_digits = a.trim_start_chars("0")
+  b_digits = b.trim_start_chars("0")
+  (a_digits.size, a_digits) < (b_digits.size, b_digits)
+}
+
 // Returns the first numbers that are spelled differently, or none if the names aren't alike.
 fn first_difference(a: [u8], b: [u8]) -> ([u8], [u8])? {
   var a_at = 0, b_at = 0, difference: ([u8], [u8])? = none

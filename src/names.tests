@@ -14,6 +14,29 @@ test is_earlier_in_series {
   "c١", "c٢"          => false
 }
 
+test is_suspect {
+  "c2", "c10"      => true
+  "c10", "c2"      => false
+  "c62", "c63"     => false
+  "c9", "c010"     => true
+  "c9", "c008"     => false
+  "c7", "c007"     => false
+  "c009", "c10"    => false
+  "c0", "c00"      => false
+  "c2", "d10"      => false
+  "d7-1", "d6-10"  => false
+  "d7-1", "d07-10" => false
+  "d7-9", "d7-10"  => true
+  "2.sse", "10.gz" => false
+}
+
+test "numbers of any length are compared exactly" {
+  nines = "9".repeat(100)
+  expect is_suspect(nines, "1" + "0".repeat(100))
+  expect is_suspect("{nines}8", "0{nines}9")
+  expect not is_suspect("{nines}9", "0{nines}8")
+}
+
 // Every name of up to four of these characters. One sorts before the digits, and one after.
 fn short_names() -> List<Text> {
   var all: List<Text> = [""], longest: List<Text> = [""]

@@ -1,6 +1,7 @@
 // Says in words what each connection should have requested, and what it received.
 import ./gaps { Check, Finding, Gap }
 import ./history { Connection, History, Place, Repeat, Resume }
+import ./names { is_suspect }
 
 // `names` has the name of each connection's capture.
 pub fn text(stitched: History, names: [Str]) -> Text {
@@ -18,11 +19,23 @@ pub fn text(stitched: History, names: [Str]) -> Text {
     }
   }
 
+  if order_warning(names) is some(warning) { report.add(warning) }
   received = stitched.connections.sum(connection => connection.event_count)
   report.add("In all, {tally(stitched.connections, is_omitting)}\n")
   if stitched.gap_check is some(check) { report.add(gap_summary(check, received)) }
   report.add("The next connection should request {request(stitched.resume)}\n")
   report
+}
+
+fn order_warning(names: [Str]) -> Text? {
+  for at in 1..names.size {
+    if is_suspect(names[at], names[at - 1]) {
+      pair = "{quoted(names[at])} comes after {quoted(names[at - 1])}"
+      return "The captures may be out of order: {pair}\n"
+    }
+  }
+
+  none
 }
 
 fn request(resume: Resume) -> Text {

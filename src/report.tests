@@ -107,6 +107,9 @@ test "the report matches the model's for every order of a few events, with two s
   }
 }
 
+expect order_warning(["\u{1b}\"10", "\u{1b}\"2"])
+  == `The captures may be out of order: "\u001b\"2" comes after "\u001b\"10"` + "\n"
+
 test quoted {
   " é "                 => `" é "`
   `a"b\`                => `"a\"b\\"`
