@@ -1,9 +1,10 @@
 #!/usr/bin/env python3
-"""Has the built program, $PROGRAM, send its outputs to named pipes.
+"""Has the built program, $PROGRAM, send each output to each name of a pipe, by each route.
 
 The reader is `cat`, which leaves as soon as no writer has the pipe open. Whether it gets there
-first is a race, so the capture is large and each case is repeated.
+first is a race, so the capture is large, and the plainest case is repeated.
 """
+import itertools
 import os
 import subprocess
 from pathlib import Path
@@ -17,6 +18,18 @@ Connection 1: "a"
 In all, {EVENTS} events: {EVENTS} kept, 0 replayed
 The next connection should request Last-Event-ID "{EVENTS}"
 """
+
+# Each name, and the pipe that it leads to.
+PIPES = {"p": "p", "./p": "p", "soft": "p", "hard": "p", "q": "q"}
+
+
+def routes(option, descriptor, spare):
+    return [
+        f"{option} {{}}",
+        f"{descriptor}> {{}}",
+        f"{option} /dev/fd/{descriptor} {descriptor}> {{}}",
+        f"{option} /dev/fd/{spare} {spare}> {{}}",
+    ]
 
 
 def check(words, expected):
@@ -36,6 +49,16 @@ def check(words, expected):
 
 Path("a").write_text(STREAM)
 os.mkfifo("p")
+os.mkfifo("q")
+os.symlink("p", "soft")
+os.link("p", "hard")
+
+for stream_route, stream_name, report_route, report_name in itertools.product(
+    routes("--out", 1, 3), PIPES, routes("--report", 2, 4), PIPES
+):
+    expected = {PIPES[stream_name]: STREAM}
+    expected[PIPES[report_name]] = expected.get(PIPES[report_name], "") + REPORT
+    check(f"{stream_route.format(stream_name)} {report_route.format(report_name)}", expected)
 
 for _ in range(30):
     check("--out p --report p", {"p": STREAM + REPORT})
