@@ -60,7 +60,14 @@ claim never uses files except [files.read, io.save_or_print]
 claim never uses io.save_or_print except [write_outputs]
 
 // A capture may be a pipe, which a second read would find empty.
-claim never uses files.read except [io.read, is_one_file, is_regular_file, io.save_or_print]
+claim never uses files.read except [
+  io.read,
+  is_one_file,
+  is_one_pipe,
+  is_regular_file,
+  io.save_or_print,
+]
+
 claim never uses io.read except [read_history]
 
 // A TYPE needn't be a possible name, so one that can't be looked up isn't an error.
@@ -162,6 +169,26 @@ fn is_one_file(a: Path, b: Path) -> Bool {
   }
 }
 
+fn is_one_pipe(a: Path, b: Path) -> Bool {
+  (some(first), some(second)) = (io.stat(a), io.stat(b)) else return false
+  first.kind == :pipe and first.is_same_file(second)
+}
+
+// After `> f 2> f` each standard stream starts at the top of f, so only one of them can be used.
+// And a pipe can be opened only once, since its reader may take the first close for the end.
+fn needs_single_write(options: Options) -> Bool {
+  claim if succeeds and result {
+    is_one_file(options.stream_path(), options.report_path()) returned true
+      or is_one_pipe(options.stream_path(), options.report_path()) returned true
+  }
+
+  if options.prints_both() {
+    is_one_file(options.stream_path(), options.report_path())
+  } else {
+    is_one_pipe(options.stream_path(), options.report_path())
+  }
+}
+
 spec fn was_found_apart(a: Path, b: Path) -> Bool { is_one_file(a, b) returned false }
 
 fn check_outputs(options: Options) {
@@ -198,13 +225,20 @@ fn write_outputs(options: Options, stitched: History) {
       path == options.stream_file()?.path()
     } else {
       path == options.report_file()?.path()
-        or (options.prints_both() and path == options.stream_file()?.path())
     }
   }
 
-  // It succeeds only after two writes, of which neither failed.
+  // No pipe is opened twice.
+  claim before io.save_or_print(_, _) {
+    io.save_or_print.calls.size == 0
+      or options.prints_both()
+      or is_one_pipe(options.stream_path(), options.report_path()) returned false
+  }
+
+  // It succeeds only after a write for each output or a single one for both, and none failed.
   claim if succeeds {
-    io.save_or_print.calls.size + Stderr.write.calls.size == 2
+    io.save_or_print.calls.size + Stderr.write.calls.size
+        == (if needs_single_write returned true { 1 } else { 2 })
       and io.save_or_print never failed
       and every Stderr.write(_) returned outcome { outcome is :done }
   }
@@ -215,17 +249,19 @@ fn write_outputs(options: Options, stitched: History) {
   claim if succeeds { clean_stream.write returned _ and report.text returned _ }
 
   check_outputs(options)
+  capture_names = options.captures.map(file => file.text())
+  if needs_single_write(options) {
+    return io.save_or_print(options.stream_file()?.path(), add => {
+      clean_stream.write(stitched.blocks, add)
+      add(report.text(stitched, capture_names))
+    })
+  }
+
   io.save_or_print(options.stream_file()?.path(), add => clean_stream.write(stitched.blocks, add))
 
   // A link from one output to the other can only be seen once the stream's file exists.
   check_outputs(options)
-  text = report.text(stitched, options.captures.map(file => file.text()))
-
-  // After `> f 2> f` each standard stream starts at the top of f, so only one of them can be used.
-  if options.prints_both() and is_one_file(options.stream_path(), options.report_path()) {
-    return io.save_or_print(options.stream_file()?.path(), add => add(text))
-  }
-
+  text = report.text(stitched, capture_names)
   if options.report_file() is some(file) { return io.save_or_print(file.path(), add => add(text)) }
   if Stderr.write(text) is :failed(reason) { fail io.Error { path: "standard error", reason } }
 }
