@@ -72,7 +72,7 @@ def check(stream_route, stream_name, report_route, report_name):
     if not refusal:
         for route, file, text in outputs:
             expected[file] = (expected[file] if route.shell else "") + text
-    elif report_route.shell:
+    elif report_route.shell and report_file != "capture":
         expected[report_file] += f"stitch: {refusal} (see --help)\n"
 
     words = f"{stream_route.words.format(stream_name)} {report_route.words.format(report_name)}"
