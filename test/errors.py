@@ -1,28 +1,71 @@
 #!/usr/bin/env python3
-"""Has the built program, $PROGRAM, fail while its standard error leads to a capture."""
+"""Has the built program, $PROGRAM, fail in each way while its standard error leads to a capture.
+
+No capture may change, and the exit code has to be the same as when the error is printed elsewhere.
+"""
+import itertools
+import os
 import subprocess
 import tempfile
 from pathlib import Path
 
-CAPTURES = {"a": "id: 1\ndata: a\n\nid: 2\ndata: cu", "b": "id: 2\ndata: b\n\n"}
+CAPTURES = {"a": "id: 1\ndata: a\n\nid: 2\ndata: cu", "b": "id: 2\ndata: b\n\n", "c1": "", "c2": ""}
+
+# {} is a capture. Before it may come others that can't be read, or can't even be looked up.
+FAILURES = {
+    "{} missing": 2,
+    "missing {} -r r.txt": 2,
+    "loop {} -r r.txt": 2,
+    ". {} -r r.txt": 2,
+    "{} missing -o loop": 2,
+    "--out c1 c2 {} -r r.txt": 2,
+    "--omit c1 c2 {} -r r.txt": 2,
+    "b {} -o b -r r.txt": 2,
+    "b {} -r r.txt >> b": 2,
+    "b {} -r b": 2,
+    "{} -o new -r new": 2,
+    "{} -o new -r to-new": 2,
+    "{} -o missing/file -r r.txt": 3,
+    "{} -o new -r missing/file": 3,
+    "{} -o loop": 3,
+    "{} -r r.txt >&-": 3,
+    "{} -r r.txt > /dev/full": 3,
+    "{} -o to-new -r r.txt": 3,  # Here Stet's runtime prints a message of its own, too.
+}
 
 
 def run(words):
-    """Returns the exit code, and what each capture then holds."""
+    """Returns the exit code, what each capture then holds, and what the file `log` does."""
     with tempfile.TemporaryDirectory(dir=".") as name:
         folder = Path(name)
-        for capture, content in CAPTURES.items():
+        for capture, content in {**CAPTURES, "log": ""}.items():
             (folder / capture).write_text(content)
+        for link, target in {"soft": "a", "loop": "loop", "to-new": "new"}.items():
+            (folder / link).symlink_to(target)
+        os.link(folder / "a", folder / "hard")
         command = f'"$PROGRAM" {words}'
         done = subprocess.run(command, shell=True, cwd=folder, capture_output=True, timeout=50)
-        return done.returncode, {capture: (folder / capture).read_text() for capture in CAPTURES}
+        captures = {capture: (folder / capture).read_text() for capture in CAPTURES}
+        return done.returncode, captures, (folder / "log").read_text()
 
 
-for words, exit_code in (
-    ("a b 2>> a", 2),
-    ("a b >> a 2>&1", 2),
-    ("a missing 2>> a", 2),
-    ("a b --out missing/file --report r.txt 2>> a", 3),
-):
+def check(words, exit_code, log=""):
     outcome = run(words)
-    assert outcome == (exit_code, CAPTURES), f"{words} gave {outcome}"
+    assert outcome == (exit_code, CAPTURES, log), f"{words} gave {outcome}"
+
+
+for words, exit_code in FAILURES.items():
+    code, captures, log = run(words.format("a") + " 2>> log")
+    assert (code, captures) == (exit_code, CAPTURES) and "stitch: " in log, words
+    for capture, redirection in itertools.product(
+        ("a", "soft", "/dev/stdin < a"), ("2>> a", "2>> hard", "2<> a")
+    ):
+        check(f"{words.format(capture)} {redirection}", exit_code)
+
+# An output that's printed there is refused, and mustn't seem to have been written.
+for words in ("", "-r /dev/stderr", "-r /dev/fd/2", "-r /proc/self/fd/2", "-o /dev/stderr -r log"):
+    check(f"a b {words} 2>> a", 2)
+check("a b >> a 2>&1", 2)
+
+# If neither is, the run succeeds.
+check("a b -o log -r r.txt 2>> a", 0, log="id: 1\ndata: a\n\nid: 2\ndata: b\n\n")
