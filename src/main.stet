@@ -1,7 +1,9 @@
 // The command: it reads every capture before it writes anything, so a missing file leaves no
 // partial output.
 import cli
+import exec { Exec }
 import io
+import net { Net }
 import system
 import unix { Stderr }
 import ./capture
@@ -35,7 +37,8 @@ fn Options.report_file(self) -> cli.File? { @report.last() }
 
 // These name a printed output too, because the shell may have sent it to any file.
 fn Options.stream_path(self) -> Path { @stream_file()?.path() else "/dev/stdout" }
-fn Options.report_path(self) -> Path { @report_file()?.path() else "/dev/stderr" }
+fn Options.report_path(self) -> Path { @report_file()?.path() else standard_error() }
+fn standard_error() -> Path { "/dev/stderr" }
 
 // An argument comes with some of its bytes escaped, and a type has to match it as it was typed.
 fn Options.omitted_kinds(self) -> List<List<u8>> {
@@ -70,7 +73,12 @@ claim never uses files.read except [
 
 claim never uses io.read except [read_history]
 
-// A TYPE needn't be a possible name, so one that can't be looked up isn't an error.
+// Standard error gets only the report, and the errors that `main` finds it safe to print.
+claim never uses Log except [cli.report, io.report, Stderr.write]
+claim never uses Stderr.write except [write_outputs]
+claim never uses programs except [Exec.standard_stream]
+
+// A name that can't be looked up isn't an error here, since a TYPE needn't be a possible name.
 fn is_regular_file(path: Path) -> Bool {
   found = io.stat(path) catch _ { return false }
   found is some(stat) and stat.kind == :file
@@ -266,6 +274,42 @@ fn write_outputs(options: Options, stitched: History) {
   if Stderr.write(text) is :failed(reason) { fail io.Error { path: "standard error", reason } }
 }
 
+// A capture that can't be looked up mustn't hide the ones after it.
+fn errors_go_to_capture(captures: [cli.File]) -> Bool {
+  claim if not result {
+    is_regular_file(standard_error()) returned false or every file in captures {
+      was_found_apart(standard_error(), file.path())
+        or is_one_file(standard_error(), file.path()) failed _
+    }
+  }
+
+  claim if result { is_one_file returned true }
+
+  if not is_regular_file(standard_error()) { return false }
+  for file in captures {
+    is_same = is_one_file(standard_error(), file.path()) catch _ { false }
+    if is_same { return true }
+  }
+
+  false
+}
+
+spec fn may_print_errors() -> Bool {
+  any cli.read<Options>(_, _, _, _, _) returned options {
+    any errors_go_to_capture(captures) returned false { identical(captures, options.captures) }
+  }
+}
+
+// The runtime prints errors too, as when memory runs out, and only this can stop it. Returns true
+// if an output or a capture was reached by way of standard error. That now leads to /dev/null,
+// where the output would seem to be written, and the capture to be empty.
+fn close_standard_error(options: Options) -> Bool {
+  paths = options.captures.map(file => file.path()) + [options.stream_path(), options.report_path()]
+  files = paths.filter(path => is_regular_file(path))
+  if Exec.standard_stream(:error) is :ok(stream) { Net.close(stream.into_owner()) }
+  not files.all(path => is_regular_file(path))
+}
+
 fn main() -> u8 {
   // What's written is the history of the captures that the command line names.
   claim before read_history(captures, checks_gaps, omitted_kinds) {
@@ -282,7 +326,16 @@ fn main() -> u8 {
   }
 
   // Nothing is read or written until the options' values have been checked.
-  claim before read_history(_, _, _) { check_values returned _ }
+  claim before read_history(captures, _, _) {
+    any check_values(options) returned _ { identical(captures, options.captures) }
+  }
+
+  // Once the command line is understood, an error is printed only if it won't go to a capture.
+  claim before cli.report(_) { cli.read failed _ or may_print_errors() }
+  claim before io.report(_, _) { may_print_errors() }
+
+  // No output is written once closing standard error has cut the way to a file.
+  claim before write_outputs(_, _) { close_standard_error never returned true }
 
   claim read_history.calls.size <= 1 and write_outputs.calls.size <= 1
   claim if result == 0 { write_outputs returned _ or cli.read failed _ }
@@ -292,6 +345,7 @@ fn main() -> u8 {
       or read_history failed _
       or write_outputs failed _
       or write_outputs returned _
+      or close_standard_error returned true
   }
 
   // Once both outputs are written, the code says whether anything is missing. No failure gives 1.
@@ -302,15 +356,29 @@ fn main() -> u8 {
   claim if result == 1 { write_outputs returned _ }
 
   options = cli.read<Options>("stitch") catch e { return cli.report(e) }
-  check_values(options) catch e { return cli.report(e) }
+  is_silent = errors_go_to_capture(options.captures)
+  has_lost_file = is_silent and close_standard_error(options)
+  check_values(options) catch e {
+    return if is_silent { 2 } else { cli.report(e) }
+  }
+
   stitched = read_history(options.captures, options.gaps, options.omitted_kinds()) catch e {
-    return io.report(2, "stitch: {e}")
+    return if is_silent { 2 } else { io.report(2, "stitch: {e}") }
+  }
+
+  // This is a refusal, unless an output also can't be looked up, which is a failure to write.
+  if has_lost_file {
+    check_outputs(options) catch e {
+      if e is io.Error(_) { return 3 }
+    }
+
+    return 2
   }
 
   write_outputs(options, stitched) catch e {
     return match e {
-      Clash(clash) => cli.report(cli.invalid("stitch", clash.message))
-      io.Error(reason) => io.report(3, "stitch: can't write {reason}")
+      Clash(clash) => if is_silent { 2 } else { cli.report(cli.invalid("stitch", clash.message)) }
+      io.Error(reason) => if is_silent { 3 } else { io.report(3, "stitch: can't write {reason}") }
     }
   }
 

@@ -10,11 +10,13 @@ import tempfile
 from pathlib import Path
 
 CAPTURES = {"a": "id: 1\ndata: a\n\nid: 2\ndata: cu", "b": "id: 2\ndata: b\n\n", "c1": "", "c2": ""}
+LINKS = {"soft": "a", "loop": "loop", "to-new": "new", "astray": "/missing/file"}
 
 # {} is a capture. Before it may come others that can't be read, or can't even be looked up.
 FAILURES = {
     "{} missing": 2,
     "missing {} -r r.txt": 2,
+    "missing/file {} -o new -r r.txt": 2,
     "loop {} -r r.txt": 2,
     ". {} -r r.txt": 2,
     "{} missing -o loop": 2,
@@ -30,7 +32,7 @@ FAILURES = {
     "{} -o loop": 3,
     "{} -r r.txt >&-": 3,
     "{} -r r.txt > /dev/full": 3,
-    "{} -o to-new -r r.txt": 3,  # Here Stet's runtime prints a message of its own, too.
+    "{} -o astray -r r.txt": 3,  # Here Stet's runtime prints a message of its own, too.
 }
 
 
@@ -40,7 +42,7 @@ def run(words):
         folder = Path(name)
         for capture, content in {**CAPTURES, "log": ""}.items():
             (folder / capture).write_text(content)
-        for link, target in {"soft": "a", "loop": "loop", "to-new": "new"}.items():
+        for link, target in LINKS.items():
             (folder / link).symlink_to(target)
         os.link(folder / "a", folder / "hard")
         command = f'"$PROGRAM" {words}'
@@ -69,3 +71,7 @@ check("a b >> a 2>&1", 2)
 
 # If neither is, the run succeeds.
 check("a b -o log -r r.txt 2>> a", 0, log="id: 1\ndata: a\n\nid: 2\ndata: b\n\n")
+
+# A capture that's named by way of standard error itself mustn't seem to be empty.
+for capture in ("/dev/stderr", "/proc/self/fd/2"):
+    check(f"{capture} -o log -r r.txt 2>> a", 2)
