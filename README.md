@@ -8,7 +8,7 @@ the types of event that you don't want.
 ## Running it
 
 Give it one file per connection, oldest first. Each holds the body of a response, as `curl -N` saves
-it. (A shell's `*` puts `10.sse` before `2.sse`, so pad the numbers in the names.)
+it. "Saving captures" has a loop that does that.
 
     stet build -o tmp/stitch
     tmp/stitch examples/1.sse examples/2.sse --out tmp/clean.sse
@@ -42,6 +42,25 @@ refused, and 3 if an output can't be written. If the reader of standard output g
   stream. That run's report lacks their replays, cut-off events and retry delay.
 - **The history is held in memory.** A day at ten events a second (60 MB) takes about a second and
   500 MB. Shorter events take more for their size, and the shortest over 30 times as much.
+
+## Saving captures
+
+**A file is one connection,** so don't append several to one, as `curl -N URL >> all` in a loop does.
+If a connection ends in `id: 3`, `data: cu` and the next begins with `id: 4`, `data: d`, the file
+reads as an event 3 with the data lines `cuid: 4` and `d`. That event was never sent, and event 4 is
+lost. The file can't show where a connection ended, so there's no warning.
+
+This loop saves each connection to its own file. The names have a fixed width and are in UTC, so
+they sort in order unless the clock is set back.
+
+    mkdir -p captures
+    set -C  # Never replace a capture.
+    while true; do
+      curl -sN "$URL" > "captures/$(date -u +%Y%m%d-%H%M%S).sse"
+      sleep 1
+    done
+
+Then run `tmp/stitch captures/*.sse --out clean.sse`.
 
 ## Leaving out pings, or any other type
 

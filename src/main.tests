@@ -891,3 +891,14 @@ test "the models agree on captures with any names, in any order" (oldest: Name, 
   names = ([oldest] + later).map(name => name.text)
   with_tool(() => expect_named_as_modeled(names, names.map(name => event(name).into_bytes())))
 }
+
+// README.md warns of this.
+test "a file is one connection, so a cut-off event runs on into whatever was appended"
+    with scenarios {
+  (cut, next) = ("id: 3\ndata: cu", "id: 4\ndata: d\n\n")
+  with_tool(() => {
+    expect stream_with("", cut + next) == "id: 3\ndata: cuid: 4\ndata: d\n\n"
+    write_file("cut", cut)
+    expect stream_with("cut", next) == next
+  })
+}
