@@ -357,8 +357,9 @@ fn main() -> u8 {
   }
 
   // Nothing is read or written until the options' values have been checked.
-  claim before read_history(captures, _, _) {
-    any check_values(options) returned _ { identical(captures, options.captures) }
+  claim before read_history(_, _, _) { check_values returned _ }
+  claim before check_values(options) {
+    any cli.read<Options>(_, _, _, _, _) returned given { identical(options, given) }
   }
 
   // Once the command line is understood, an error is printed only if it won't go to a capture.
