@@ -2,7 +2,8 @@
 
 ## Open questions about the spec
 
-None.
+- Should `stitch --out c* 2>> c1` hold back its error? `c1` only looks like a capture, and isn't one
+  of those named, so today the error is printed, and lands in `c1`.
 
 ## Rules that must always hold
 
@@ -13,7 +14,8 @@ None.
    get the rest once each, in order.
 5. Each reconnection is told to request the last ID received, however many connections ago that was.
 6. A client that reads the clean stream sees each kept event with the type, data and ID that it had.
-7. Neither output is ever written to one of my captures, or over the other.
+7. Once my command line is understood, nothing is written to a capture, not even an error. Neither
+   output is ever written over the other.
 8. Between a count's first number and its highest, each number was either delivered in that count or
    is listed as missing exactly once, and never both.
 9. `--gaps` never changes the clean stream, or any line that the report has without it. A late event
@@ -22,6 +24,7 @@ None.
     missing.
 11. No event of a type that I named is in the clean stream.
 12. Each event received is counted exactly once: as kept, replayed or omitted.
+13. Except for `--help`, exit code 0 or 1 means that both outputs were written whole.
 
 ## Other rules
 
@@ -49,3 +52,10 @@ None.
 - A TYPE that isn't valid UTF-8 matches nothing, since a client never sees such a type.
 - A TYPE that looks like an option has to be joined to its own, as in `--omit=-x`, so that a
   forgotten TYPE is noticed.
+- If `--out` or `--report` is repeated, the last value is used, but each is checked for looking like
+  a capture.
+- A value that looks like a capture is reported ahead of a capture that can't be read, or any other
+  refusal. Only the first is named, taking `--out`, then `--report`, then `--omit`.
+- A link to a regular file counts as one. A value that can't be looked up doesn't.
+- A regular file can't be given as a capture by way of standard error, as /dev/stderr. The exit code
+  is 2.

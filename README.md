@@ -27,10 +27,12 @@ That saves the five events that the dashboard should have seen, and prints:
     The next connection should request Last-Event-ID "3", after 3000 ms
 
 The stream goes to standard output or `--out FILE`, and the report to standard error or
-`--report FILE`. Once both are written, the exit code is 1 if `--gaps` lists anything as missing, and
-otherwise 0. It's 2 for a wrong command line, a capture that can't be read or an output that's
-refused, and 3 if an output can't be written. If the reader of standard output goes away, as
-`| head` does, it's 141 and there's no report.
+`--report FILE`. If both lead to one pipe, it gets the stream and then the report.
+
+Once both are written, the exit code is 1 if `--gaps` lists anything as missing, and otherwise 0.
+It's 2 for a wrong command line, a capture that can't be read or an output that's refused, and 3 if
+an output can't be written. If the reader of standard output goes away, as `| head` does, it's 141
+and there's no report.
 
 - **A replay** has an `id` line of its own that isn't empty, and the same ID, type and data as an
   earlier such event. An old ID on other content is kept, and reported.
@@ -61,6 +63,42 @@ they sort in order unless the clock is set back.
     done
 
 Then run `tmp/stitch captures/*.sse --out clean.sse`.
+
+## Slips that it catches, and what it misses
+
+Two names are *alike* if, as typed, they differ, but only in their numbers, as `c1` and `c10` do. A
+number is a run of ASCII digits, of any length. So `c1` isn't alike with `c`, `d2` or `./c2`.
+
+**A forgotten value.** In `stitch --out c*`, the first capture becomes the option's value. So a value
+of `--out`, `--report` or `--omit` is refused if it and some capture are both regular files, their
+names are alike, and the value's sorts first, byte by byte. The exit code is 2, and nothing is written
+but the error. `stitch day1.sse new.sse --out day2.sse` can still be repeated.
+- It misses a first capture whose name isn't alike with another's, as in `--out mon.sse tue.sse`, or
+  doesn't sort before one. Some shells sort `c10.sse` before `c1.sse`, for example. That capture is
+  then replaced, or left unread.
+- It can refuse a value that you meant, as in a second run of `stitch day9.sse --out day10.sse`.
+  Write `./day10.sse`, or pad the numbers.
+
+**Captures out of order.** A shell's `*` puts `10.sse` before `2.sse`. The order that you give is
+always kept, but a capture is suspect if its name and the previous capture's are alike, and at the
+first number that's spelled differently, its own is lower and has fewer digits. For the first suspect
+only, the report has this line just before `In all`, and nothing else changes:
+
+    The captures may be out of order: "2.sse" comes after "10.sse"
+
+- It misses numbers of the same width in the wrong order, as in `c63 c62` or in dates that begin with
+  the day, and neighbours that aren't alike, as in `apr1 mar9`.
+- It also warns of an order that you meant, as when the numbers start again.
+
+**An error that would go into a capture.** If standard error leads to a regular file that's one of the
+captures, as in `stitch a b 2>> a`, no error is printed. The exit code is the same as ever, and is the
+only sign of a failure.
+- It misses a command line that can't be understood, such as one with an unknown option, whose error
+  is printed wherever standard error leads. Likewise `--help` prints wherever standard output does.
+- It misses a capture that isn't named as one, such as `c1` in `stitch --out c* 2>> c1`, and one that
+  can't be looked up, as when the command may open almost no files.
+- The shell's `>` and `2>` empty their file before the command starts. So `stitch all new > all` is
+  refused too late to save `all`, where `--out all` is refused in time.
 
 ## Leaving out pings, or any other type
 
@@ -162,7 +200,7 @@ type and data as an old one counts as one, and is left out.
 - The clean stream says just what the history does, even to a client that already has a last ID from
   another stream.
 - The clean stream and the report are both made from the whole history. A run whose command line is
-  accepted exits with 0 only if both were finished, and neither write failed.
+  accepted exits with 0 or 1 only if both were finished, and no write failed.
 - No file is saved but `--out` and `--report`, and each only after the run-time check below.
 
 **Gaps**
@@ -187,18 +225,24 @@ repair invalid UTF-8. They say nothing of a run that runs out of memory.
 
 Before each output is written, the command checks that neither would go to a capture or replace the
 other, whether an option names its file or the shell redirects it. It's proved that no pair is
-skipped, except that two printed outputs may share a file. Telling where an output leads, and
-whether two names are one file, is only tested, and only on Linux.
+skipped, except that two printed outputs may share a file. It's also proved that:
+- Nothing is read or written until every option's value has been checked against every capture.
+- Once the command line is understood, the command prints an error of its own only after it has
+  looked for standard error among the captures, and not found it.
+- The report's file is opened separately only if it was found not to be the stream's pipe, or both
+  outputs are printed.
 
-The shell's `>` empties its file before the command starts. So `stitch all new > all` is refused too
-late to save `all`, where `--out all` is refused in time. An error message goes to standard error,
-even if that leads to a capture.
+Telling whether names are alike and which sorts first is only tested. So is telling where an output
+or standard error leads, and whether two names are one file or pipe, and only on Linux.
 
 ## What's only tested
 
 - **The report's text:** the IDs and counts as they're printed, the totals, the lists of replays and
   reused IDs, the line numbers, and carrying the retry delay across connections.
-- **That the report tells you of each cut-off event.**
+- **That the report tells you of each cut-off event,** and of captures that may be out of order.
+- **That one pipe gets the stream and then the report.**
+- **That the messages of Stet's runtime stay out of a capture.** The one for running out of memory
+  was only tried by hand.
 - **That an empty TYPE is refused,** and that `--omit` leaves the report's other lines alone.
 - **What `--gaps` prints:** the findings, that each missing range gets its line, their order and
   places, the two totals, and the ID to recover from.
@@ -206,7 +250,7 @@ even if that leads to a capture.
 - **That the clean stream's bytes reach the file or standard output,** and that a save is all or
   nothing.
 - **That a run with good captures and outputs succeeds.** It's only proved that a failure comes from
-  the command line, a failed read, or the step that checks and writes the outputs.
+  the command line, a failed read, or the steps that check and write the outputs.
 - **That a clean stream can stand in for its captures.**
 
 The tests compare the stream with a separate model of a browser, and the whole report with a model
@@ -215,3 +259,5 @@ while the command saves, fill the disk, redirect the outputs in each way, and ru
 through the built program. `--gaps` has a model of its own, and its days of traffic have late events
 in rising, falling and random order, the widest gap, and a restart after every other event.
 The models also check `--omit`, alone and with `--gaps`, and it has a day with a third of pings.
+The rules about names have a model too, which is compared on every pair of short names. Scripts send
+the outputs to named pipes by each route, and fail in each way with standard error on a capture.
