@@ -67,7 +67,7 @@ claim never uses files.read except [
   io.read,
   is_one_file,
   is_one_pipe,
-  is_regular_file,
+  regular_file,
   io.save_or_print,
 ]
 
@@ -78,11 +78,14 @@ claim never uses Log except [cli.report, io.report, Stderr.write]
 claim never uses Stderr.write except [write_outputs]
 claim never uses programs except [Exec.standard_stream]
 
-// A name that can't be looked up isn't an error here, since a TYPE needn't be a possible name.
-fn is_regular_file(path: Path) -> Bool {
-  found = io.stat(path) catch _ { return false }
-  found is some(stat) and stat.kind == :file
+// A name that can't be looked up isn't an error here. A TYPE needn't be a possible name, and one
+// bad capture mustn't hide the others.
+fn regular_file(path: Path) -> io.Stat? {
+  found = io.stat(path) catch _ { return none }
+  if found is some(stat) and stat.kind == :file { stat } else { none }
 }
+
+fn is_regular_file(path: Path) -> Bool { regular_file(path) is not none }
 
 // In `--out c*`, the option takes the first capture for its value.
 fn check_values(options: Options) {
@@ -305,24 +308,33 @@ fn write_outputs(options: Options, stitched: History) {
   if Stderr.write(text) is :failed(reason) { fail io.Error { path: "standard error", reason } }
 }
 
-// A capture that can't be looked up mustn't hide the ones after it.
+// Standard error is looked up just once, since that's slow.
 fn errors_go_to_capture(captures: [cli.File]) -> Bool {
   claim if not result {
-    is_regular_file(standard_error()) returned false or every file in captures {
-      was_found_apart(standard_error(), file.path())
-        or is_one_file(standard_error(), file.path()) failed _
+    regular_file(standard_error()) returned none or any is_among(errors, searched) returned false {
+      identical(searched, captures) and regular_file(standard_error()) returned some(errors)
     }
   }
 
-  claim if result { is_one_file returned true }
+  regular_file(standard_error()) is some(errors) and is_among(errors, captures)
+}
 
-  if not is_regular_file(standard_error()) { return false }
+fn is_among(stat: io.Stat, captures: [cli.File]) -> Bool {
+  claim if not result {
+    every file in captures { leads_to(file.path(), stat) returned false }
+  }
+
+  claim if result { leads_to returned true }
+
   for file in captures {
-    is_same = is_one_file(standard_error(), file.path()) catch _ { false }
-    if is_same { return true }
+    if leads_to(file.path(), stat) { return true }
   }
 
   false
+}
+
+fn leads_to(path: Path, stat: io.Stat) -> Bool {
+  regular_file(path) is some(found) and found.is_same_file(stat)
 }
 
 spec fn may_print_errors() -> Bool {
