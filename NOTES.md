@@ -59,3 +59,5 @@
 - A link to a regular file counts as one. A value that can't be looked up doesn't.
 - A regular file can't be given as a capture by way of standard error, as /dev/stderr. The exit code
   is 2.
+- If one output is refused for going to a capture by way of standard error, and the other can't be
+  looked up, the exit code is 3.
