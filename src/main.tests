@@ -902,3 +902,103 @@ test "a file is one connection, so a cut-off event runs on into whatever was app
     expect stream_with("cut", next) == next
   })
 }
+
+test "a replay is known whatever its line endings, and a byte-order mark is skipped"
+    with scenarios {
+  with_tool(() => {
+    write_file("a", "\u{feff}id: 1\rdata: x\rdata\rdata:  y\r\rid: 2\rdata: cu")
+    write_file(
+      "b",
+      ": hello\r\n\r\ndata:x\r\ndata:\ndata:  y\rid:1\r\n\r\nid: 2\r\ndata: cut\r\n\r",
+    )
+    run = run_command("a b")
+    expect run.exit_code == 0
+    expect run.stdout == "id: 1\ndata: x\ndata:\ndata:  y\n\nid: 2\ndata: cut\n\n"
+  })
+}
+
+test "an event with no ID is kept in the middle of a replay, and inherits the replayed ID"
+    with scenarios {
+  b = "id: 1\ndata: a\n\ndata: +5\n\nid: 2\ndata: b\n\n"
+  a = b + "id: 3\ndata: c\n\n"
+  with_tool(() => {
+    write_file("a", a)
+    write_file("b", b)
+    run = run_command("a b")
+    expect run.exit_code == 0 and run.stdout == a + "id: 1\n\ndata: +5\n\nid: 2\n\n"
+  })
+}
+
+test "the ID and the delay are carried over an empty capture, until a later one changes them"
+    with scenarios {
+  listing = """
+    Connection 1: "a"
+      Should have requested no Last-Event-ID
+      Received 1 event: 1 kept, 0 replayed
+    Connection 2: "b"
+      Should have requested Last-Event-ID "x\\"y\\\\", after 250 ms
+      Received 0 events: 0 kept, 0 replayed
+    Connection 3: "c"
+      Should have requested Last-Event-ID "x\\"y\\\\", after 250 ms
+      Received 0 events: 0 kept, 0 replayed
+    In all, 1 event: 1 kept, 0 replayed
+    The next connection should request no Last-Event-ID, after 900 ms
+
+    """
+
+  with_tool(() => {
+    write_file("a", "retry: 250\n\nid: x\"y\\\ndata: a\n\n")
+    write_file("b", "")
+    write_file("c", "id\n\nretry: 900\n: pi")
+    expect_outputs("a b c", "id: x\"y\\\ndata: a\n\nid:\n\n", listing)
+  })
+}
+
+test "--gaps checks the omitted events too" with scenarios {
+  stream = "id: 1\ndata: a\n\nid: 2\n\ndata: b\n\nid: 4\n\n"
+  listing = """
+    Connection 1: "a"
+      Should have requested no Last-Event-ID
+      Received 4 events: 2 kept, 0 replayed, 2 omitted
+      Line 10: skipped ID 3
+    In all, 4 events: 2 kept, 0 replayed, 2 omitted
+    Missing ID 3, skipped at connection 1, line 10
+    Events checked: 3 of 4. IDs missing: 1
+    To recover, request Last-Event-ID "2"
+    The next connection should request Last-Event-ID "4"
+
+    """
+
+  with_tool(() => {
+    write_file(
+      "a",
+      "id: 1\ndata: a\n\nid: 2\nevent: ping\ndata\n\ndata: b\n\nid: 4\nevent: ping\ndata\n\n",
+    )
+    expect run_command("--gaps --omit ping --report unused --report /dev/stdout a")
+      == CommandResult { exit_code: 1, stdout: stream + listing }
+    expect read_file("unused") is none
+  })
+}
+
+test "a run that fails leaves every file as it was" with scenarios {
+  (arguments, exit_code, words) = each(
+    ("a b --out ./a", 2, "captures"),
+    ("a gone", 2, "gone"),
+    ("--gaps both --out nowhere/clean.sse", 3, "nowhere/clean.sse"),
+  )
+  (a, b) = ("id: 1\ndata: a\n\n", "id: 3\ndata: c\n\n")
+  with_tool(() => {
+    write_file("a", a)
+    write_file("b", b)
+    write_file("both", a + b)
+    failure = run_command(arguments)
+    expect failure.exit_code == exit_code
+      and failure.stdout == ""
+      and failure.stderr.contains(words)
+    expect read_file("a") == a and read_file("b") == b and read_file("both") == a + b
+    expect read_file("nowhere/clean.sse") is none
+
+    later = run_command("a")
+    expect later.exit_code == 0 and later.stdout == a
+  })
+}
