@@ -6,51 +6,12 @@ import io
 import net { Net }
 import system
 import unix { Stderr }
-import ./capture
 import ./clean_stream
-import ./client { last_id }
+import ./command_line { Options, standard_error }
 import ./history { History }
+import ./inputs { read_history }
 import ./names
 import ./report
-import ./standard { Group, groups_in, lines_in }
-
-// Joins the server-sent events from a series of connections into one stream, without replays.
-// Reports what each connection should have requested.
-data Options {
-  captures: Captures,      // what each connection received, oldest first
-  out: List<cli.File>,     // save the stream to the last PATH given, instead of printing it
-  report: List<cli.File>,  // save the report to the last PATH given, instead of standard error
-  gaps: Bool,              // report the numbered events that never arrived
-  omit: List<Kind>,        // leave the events of this type out of the stream
-}
-
-type Captures = List<cli.File> where it.size > 0
-type Kind = cli.Setting where not it.text().is_empty(), "the type is empty"
-
-Options is cli.Cli {
-  captures as "CAPTURE", out as "-o --out", report as "-r --report", omit as "--omit TYPE"
-}
-
-// Only the last value is used. The others are kept because one of them may be a capture.
-fn Options.stream_file(self) -> cli.File? { @out.last() }
-fn Options.report_file(self) -> cli.File? { @report.last() }
-
-// These name a printed output too, because the shell may have sent it to any file.
-fn Options.stream_path(self) -> Path { @stream_file()?.path() else "/dev/stdout" }
-fn Options.report_path(self) -> Path { @report_file()?.path() else standard_error() }
-fn standard_error() -> Path { "/dev/stderr" }
-
-// An argument comes with some of its bytes escaped, and a type has to match it as it was typed.
-fn Options.omitted_kinds(self) -> List<List<u8>> {
-  @omit.map(kind => system.raw_name_bytes(kind.text()))
-}
-
-fn Options.prints_both(self) -> Bool { is_printed(@stream_file()) and is_printed(@report_file()) }
-
-fn is_printed(output: cli.File?) -> Bool {
-  file = output else return true
-  file.text() is "/dev/stdout" | "/dev/stderr" | "/dev/fd/1" | "/dev/fd/2"
-}
 
 table Clash         | message: LogLine {
   stream_is_capture | "the stream's file is one of the captures"
@@ -135,72 +96,6 @@ fn check_value(option: Literal, value: system.Setting, captures: [cli.File]) {
 }
 
 fn as_path(value: system.Setting) -> Path { "{value}" }
-
-fn read_history(captures: [cli.File], checks_gaps: Bool, omitted_kinds: [List<u8>]) -> History {
-  // Each capture is read once, in the order given, and the history joins all that they held.
-  claim before io.read(path, _) {
-    captures.get(io.read.calls.size) is some(file) and path == file.path()
-  }
-
-  claim if succeeds { io.read.calls.size == captures.size and io.read never failed }
-  claim if fails { io.read failed _ }
-  claim if succeeds { result.received == groups_sent(contents_read()) }
-  claim if succeeds { (result.gap_check is not none) == checks_gaps }
-  claim if succeeds {
-    every kind: List<u8> { result.omitted().has(kind) == omitted_kinds.has(kind) }
-  }
-
-  // Each connection has counted just the events in its own capture.
-  claim if succeeds {
-    every at, connection in result.connections {
-      connection.has_counted(
-        groups_sent(contents_read()[..at]),
-        groups_sent(contents_read()[..at + 1]),
-        result.omitted(),
-      )
-    }
-  }
-
-  // Each connection is to request the last ID in the captures before its own.
-  claim if succeeds {
-    result.connections.size == captures.size and every at, connection in result.connections {
-      connection.resume.id == last_id(groups_sent(contents_read()[..at]))
-    }
-  }
-
-  var stitched = History(checks_gaps, omitted_kinds)
-  for done, file in captures {
-    invariant io.read.calls.size == done
-      and stitched.connections.size == done
-      and io.read never failed
-    invariant (stitched.gap_check is not none) == checks_gaps
-    invariant every kind: List<u8> { stitched.omitted().has(kind) == omitted_kinds.has(kind) }
-    invariant every at, connection in stitched.connections {
-      connection.has_counted(
-        groups_sent(contents_read()[..at]),
-        groups_sent(contents_read()[..at + 1]),
-        stitched.omitted(),
-      )
-    }
-
-    invariant stitched.received == groups_sent(contents_read())
-    invariant every at, connection in stitched.connections {
-      connection.resume.id == last_id(groups_sent(contents_read()[..at]))
-    }
-
-    stitched.add_connection(capture.decode(io.read(file.path())))
-  }
-
-  stitched
-}
-
-spec fn contents_read() -> [[u8]] { io.read.calls.map(call => call.result else []) }
-
-// Each capture is read by itself, so a cut-off event can't run on into the next connection.
-spec fn groups_sent(contents: [[u8]]) -> [Group] {
-  last = contents.last() else return []
-  groups_sent(contents[..contents.size - 1]) + groups_in(lines_in(last))
-}
 
 // A pipe or a device doesn't count, since writing to one changes nothing that's stored.
 fn is_one_file(a: Path, b: Path) -> Bool {
