@@ -8,9 +8,10 @@ import system
 import unix { Stderr }
 import ./clean_stream
 import ./command_line { Options, standard_error }
+import ./forgotten_values { check_values }
 import ./history { History }
 import ./inputs { read_history }
-import ./names
+import ./lookup { is_one_file, is_one_pipe, is_regular_file, leads_to, regular_file }
 import ./report
 
 table Clash         | message: LogLine {
@@ -38,78 +39,6 @@ claim never uses io.read except [read_history]
 claim never uses Log except [cli.report, io.report, Stderr.write]
 claim never uses Stderr.write except [write_outputs]
 claim never uses programs except [Exec.standard_stream]
-
-// A name that can't be looked up isn't an error here. A TYPE needn't be a possible name, and one
-// bad capture mustn't hide the others.
-fn regular_file(path: Path) -> io.Stat? {
-  found = io.stat(path) catch _ { return none }
-  if found is some(stat) and stat.kind == :file { stat } else { none }
-}
-
-fn is_regular_file(path: Path) -> Bool { regular_file(path) is not none }
-
-// In `--out c*`, the option takes the first capture for its value.
-fn check_values(options: Options) {
-  // No value is skipped.
-  claim if succeeds {
-    every file in options.out + options.report { was_let_through(file.setting(), options.captures) }
-  }
-
-  claim if succeeds {
-    every kind in options.omit { was_let_through(kind.setting(), options.captures) }
-  }
-
-  claim if fails { check_value failed _ }
-
-  for file in options.out { check_value("--out", file.setting(), options.captures) }
-  for file in options.report { check_value("--report", file.setting(), options.captures) }
-  for kind in options.omit { check_value("--omit", kind.setting(), options.captures) }
-}
-
-spec fn was_let_through(value: system.Setting, captures: [cli.File]) -> Bool {
-  check_value(_, value, captures) returned _
-}
-
-// The names are compared first, so that an ordinary TYPE is never looked up as a file.
-fn check_value(option: Literal, value: system.Setting, captures: [cli.File]) {
-  // No capture is skipped.
-  claim if succeeds {
-    is_regular_file(as_path(value)) returned false or every file in captures {
-      not names.is_earlier_in_series(value, file.text())
-        or is_regular_file(file.path()) returned false
-    }
-  }
-
-  claim if fails {
-    is_regular_file(as_path(value)) returned true and any file in captures {
-      names.is_earlier_in_series(value, file.text()) and is_regular_file(file.path()) returned true
-    }
-  }
-
-  for file in captures {
-    if not names.is_earlier_in_series(value, file.text()) { continue }
-    if not is_regular_file(as_path(value)) { return }
-    if is_regular_file(file.path()) {
-      fail cli.invalid("stitch", "{value} looks like a capture, and not a value for {option}")
-    }
-  }
-}
-
-fn as_path(value: system.Setting) -> Path { "{value}" }
-
-// A pipe or a device doesn't count, since writing to one changes nothing that's stored.
-fn is_one_file(a: Path, b: Path) -> Bool {
-  match (io.stat(a), io.stat(b)) {
-    (some(first), some(second)) => first.kind == :file and first.is_same_file(second)
-    (none, none) => io.is_within(a, b) and io.is_within(b, a)
-    else => false
-  }
-}
-
-fn is_one_pipe(a: Path, b: Path) -> Bool {
-  (some(first), some(second)) = (io.stat(a), io.stat(b)) else return false
-  first.kind == :pipe and first.is_same_file(second)
-}
 
 // After `> f 2> f` each standard stream starts at the top of f, so only one of them can be used.
 // And a pipe can be opened only once, since its reader may take the first close for the end.
@@ -226,10 +155,6 @@ fn is_among(stat: io.Stat, captures: [cli.File]) -> Bool {
   }
 
   false
-}
-
-fn leads_to(path: Path, stat: io.Stat) -> Bool {
-  regular_file(path) is some(found) and found.is_same_file(stat)
 }
 
 spec fn may_print_errors() -> Bool {
