@@ -25,8 +25,13 @@ pub fn Options.report_file(self) -> cli.File? { @report.last() }
 
 // These name a printed output too, because the shell may have sent it to any file.
 pub fn Options.stream_path(self) -> Path { @stream_file()?.path() else "/dev/stdout" }
-pub fn Options.report_path(self) -> Path { @report_file()?.path() else standard_error() }
-pub fn standard_error() -> Path { "/dev/stderr" }
+pub fn Options.report_path(self) -> Path { @report_file()?.path() else error_path() }
+pub fn error_path() -> Path { "/dev/stderr" }
+
+// The captures and both outputs.
+pub fn Options.paths(self) -> List<Path> {
+  @captures.map(file => file.path()) + [@stream_path(), @report_path()]
+}
 
 // An argument comes with some of its bytes escaped, and a type has to match it as it was typed.
 pub fn Options.omitted_kinds(self) -> List<List<u8>> {

@@ -6,15 +6,22 @@ import ./command_line { Options }
 import ./history { History }
 import ./lookup { is_one_file, is_one_pipe }
 import ./report
+import ./silence { StandardError }
 
 pub table Clash     | message: LogLine {
   stream_is_capture | "the stream's file is one of the captures"
   report_is_capture | "the report's file is one of the captures"
   same_outputs      | "the stream and the report are the same file"
+  lost_file         | "a file was named by way of standard error, which is closed"
 }
 
-pub fn write_outputs(options: Options, stitched: History) {
-  claim before io.save_or_print(_, _) { last check_outputs(options) returned _ }
+pub fn write_outputs(options: Options, stitched: History, standard_error: StandardError) {
+  claim before io.save_or_print(_, _) { last check_outputs(options, standard_error) returned _ }
+
+  // No output is written once closing standard error has cut the way to a file.
+  claim if standard_error == :closed_in_use {
+    fails and io.save_or_print never called and Stderr.write never called
+  }
 
   // The first save is to the stream's file, and the second to the report's.
   claim before io.save_or_print(path, _) {
@@ -45,7 +52,7 @@ pub fn write_outputs(options: Options, stitched: History) {
   claim before report.text(reported, _) { identical(reported, stitched) }
   claim if succeeds { clean_stream.write returned _ and report.text returned _ }
 
-  check_outputs(options)
+  check_outputs(options, standard_error)
   capture_names = options.captures.map(file => file.text())
   if needs_single_write(options) {
     return io.save_or_print(options.stream_file()?.path(), add => {
@@ -57,13 +64,13 @@ pub fn write_outputs(options: Options, stitched: History) {
   io.save_or_print(options.stream_file()?.path(), add => clean_stream.write(stitched.blocks, add))
 
   // A link from one output to the other can only be seen once the stream's file exists.
-  check_outputs(options)
+  check_outputs(options, standard_error)
   text = report.text(stitched, capture_names)
   if options.report_file() is some(file) { return io.save_or_print(file.path(), add => add(text)) }
   if Stderr.write(text) is :failed(reason) { fail io.Error { path: "standard error", reason } }
 }
 
-pub fn check_outputs(options: Options) {
+fn check_outputs(options: Options, standard_error: StandardError) {
   // No pair is skipped, and none that clashes gets through.
   claim if succeeds {
     every file in options.captures {
@@ -76,7 +83,9 @@ pub fn check_outputs(options: Options) {
     was_found_apart(options.stream_path(), options.report_path())
   }
 
-  claim if fails Clash(_) { is_one_file returned true }
+  claim if fails Clash(_) {
+    is_one_file returned true or standard_error == :closed_in_use
+  }
 
   for file in options.captures {
     if is_one_file(options.stream_path(), file.path()) { fail Clash.stream_is_capture }
@@ -86,6 +95,8 @@ pub fn check_outputs(options: Options) {
   if not options.prints_both() and is_one_file(options.stream_path(), options.report_path()) {
     fail Clash.same_outputs
   }
+
+  if standard_error == :closed_in_use { fail Clash.lost_file }
 }
 
 spec fn was_found_apart(a: Path, b: Path) -> Bool { is_one_file(a, b) returned false }
