@@ -9,7 +9,7 @@ import ./forgotten_values { check_values }
 import ./inputs { read_history }
 import ./lookup { is_one_file, is_one_pipe, regular_file }
 import ./outputs { Clash, write_outputs }
-import ./silence { guard_standard_error }
+import ./silence { StandardError, guard_standard_error }
 
 // No file is changed except by the two saves that `write_outputs` checks.
 claim never uses files except [files.read, io.save_or_print]
@@ -88,21 +88,43 @@ fn main() -> u8 {
 
   options = cli.read<Options>("stitch") catch e { return cli.report(e) }
   standard_error = guard_standard_error(options)
-  is_silent = standard_error != :open
-  check_values(options) catch e {
-    return if is_silent { 2 } else { cli.report(e) }
+  stitch(options, standard_error) catch failure {
+    if standard_error == :open { failure.print() }
+    failure.exit_code()
   }
+}
 
+// Returns the exit code of a run that has written both outputs.
+fn stitch(options: Options, standard_error: StandardError) -> u8 {
+  check_values(options) catch e { fail Failure.refused(e) }
   stitched = read_history(options.captures, options.gaps, options.omitted_kinds()) catch e {
-    return if is_silent { 2 } else { io.report(2, "stitch: {e}") }
+    fail Failure.unreadable(e)
   }
 
   write_outputs(options, stitched, standard_error) catch e {
-    return match e {
-      Clash(clash) => if is_silent { 2 } else { cli.report(cli.invalid("stitch", clash.message)) }
-      io.Error(reason) => if is_silent { 3 } else { io.report(3, "stitch: can't write {reason}") }
+    match e {
+      Clash(clash) => fail Failure.refused(cli.invalid("stitch", clash.message))
+      io.Error(reason) => fail Failure.unwritable(reason)
     }
   }
 
   if stitched.has_missing_ids() { 1 } else { 0 }
+}
+
+// Why a run stopped, after its command line was understood.
+type Failure = refused(cli.Error) | unreadable(io.Error) | unwritable(io.Error)
+
+fn Failure.exit_code(self) -> u8 {
+  match self {
+    :refused(_) | :unreadable(_) => 2
+    :unwritable(_) => 3
+  }
+}
+
+fn Failure.print(self) {
+  _ = match self {
+    :refused(reason) => cli.report(reason)
+    :unreadable(reason) => io.report(@exit_code(), "stitch: {reason}")
+    :unwritable(reason) => io.report(@exit_code(), "stitch: can't write {reason}")
+  }
 }
