@@ -3,7 +3,7 @@
 import cli
 import system
 import ./command_line { Options }
-import ./lookup { is_regular_file }
+import ./lookup { is_known_regular_file }
 import ./names
 
 pub fn check_values(options: Options) {
@@ -31,22 +31,23 @@ spec fn was_let_through(value: system.Setting, captures: [cli.File]) -> Bool {
 fn check_value(option: Literal, value: system.Setting, captures: [cli.File]) {
   // No capture is skipped.
   claim if succeeds {
-    is_regular_file(as_path(value)) returned false or every file in captures {
+    is_known_regular_file(as_path(value)) returned false or every file in captures {
       not names.is_earlier_in_series(value, file.text())
-        or is_regular_file(file.path()) returned false
+        or is_known_regular_file(file.path()) returned false
     }
   }
 
   claim if fails {
-    is_regular_file(as_path(value)) returned true and any file in captures {
-      names.is_earlier_in_series(value, file.text()) and is_regular_file(file.path()) returned true
+    is_known_regular_file(as_path(value)) returned true and any file in captures {
+      names.is_earlier_in_series(value, file.text())
+        and is_known_regular_file(file.path()) returned true
     }
   }
 
   for file in captures {
     if not names.is_earlier_in_series(value, file.text()) { continue }
-    if not is_regular_file(as_path(value)) { return }
-    if is_regular_file(file.path()) {
+    if not is_known_regular_file(as_path(value)) { return }
+    if is_known_regular_file(file.path()) {
       fail cli.invalid("stitch", "{value} looks like a capture, and not a value for {option}")
     }
   }

@@ -7,7 +7,7 @@ import unix { Stderr }
 import ./command_line { Options }
 import ./forgotten_values { check_values }
 import ./inputs { read_history }
-import ./lookup { is_one_file, is_one_pipe, regular_file }
+import ./lookup { is_one_file, is_one_pipe, known_regular_file }
 import ./outputs { Clash, write_outputs }
 import ./silence { StandardError, guard_standard_error }
 
@@ -20,7 +20,7 @@ claim never uses files.read except [
   io.read,
   is_one_file,
   is_one_pipe,
-  regular_file,
+  known_regular_file,
   io.save_or_print,
 ]
 

@@ -4,7 +4,7 @@ import exec { Exec }
 import io
 import net { Net }
 import ./command_line { Options, error_path }
-import ./lookup { is_regular_file, leads_to, regular_file }
+import ./lookup { is_known_regular_file, is_known_to_be, known_regular_file }
 
 // A name that went by way of standard error, as /dev/stderr does, leads to /dev/null once that's
 // closed. An output would seem to be written there, and a capture to be empty.
@@ -17,9 +17,9 @@ pub type StandardError =
 // runs out, and nothing else can stop it.
 pub fn guard_standard_error(options: Options) -> StandardError {
   if not errors_go_to_capture(options.captures) { return :open }
-  files = options.paths().filter(path => is_regular_file(path))
+  files = options.paths().filter(path => is_known_regular_file(path))
   close_standard_error()
-  if files.all(path => is_regular_file(path)) { :closed } else { :closed_in_use }
+  if files.all(path => is_known_regular_file(path)) { :closed } else { :closed_in_use }
 }
 
 fn close_standard_error() {
@@ -29,23 +29,24 @@ fn close_standard_error() {
 // Standard error is looked up just once, since that's slow.
 fn errors_go_to_capture(captures: [cli.File]) -> Bool {
   claim if not result {
-    regular_file(error_path()) returned none or any is_among(errors, searched) returned false {
-      identical(searched, captures) and regular_file(error_path()) returned some(errors)
-    }
+    known_regular_file(error_path()) returned none
+      or any is_among(errors, searched) returned false {
+        identical(searched, captures) and known_regular_file(error_path()) returned some(errors)
+      }
   }
 
-  regular_file(error_path()) is some(errors) and is_among(errors, captures)
+  known_regular_file(error_path()) is some(errors) and is_among(errors, captures)
 }
 
 fn is_among(stat: io.Stat, captures: [cli.File]) -> Bool {
   claim if not result {
-    every file in captures { leads_to(file.path(), stat) returned false }
+    every file in captures { is_known_to_be(file.path(), stat) returned false }
   }
 
-  claim if result { leads_to returned true }
+  claim if result { is_known_to_be returned true }
 
   for file in captures {
-    if leads_to(file.path(), stat) { return true }
+    if is_known_to_be(file.path(), stat) { return true }
   }
 
   false
