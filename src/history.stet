@@ -50,8 +50,7 @@ pub type History {
   pub readonly received: ProofOnly<List<Group>> = proof_only([]),  // all of it, replays included
   pub readonly gap_check: gaps.Check?,                             // only if it was asked for
   pub readonly omitted_kinds: Set<List<u8>>,
-  originals: Map<Block, Place> = Map(),
-  first_uses: Map<Text, Place> = Map(),
+  seen: Seen = Seen {},
 }
   // No event with an ID of its own is here twice.
   claim every block in @blocks {
@@ -65,11 +64,11 @@ pub type History {
     and @resume.id == last_id(@received)
   claim every block in @blocks { is_writable(block.group()) }
   claim every block: Block {
-    @originals.has(block) == (is_identified(block) and @received.has(block.group()))
+    @seen.originals.has(block) == (is_identified(block) and @received.has(block.group()))
   }
   claim every block: Block {
     if is_identified(block) {
-      @blocks.has(block) == (@originals.has(block) and not is_named(block, @omitted()))
+      @blocks.has(block) == (@seen.originals.has(block) and not is_named(block, @omitted()))
     }
   }
 
@@ -172,38 +171,59 @@ fn History.add_block(edit self, block: Block, place: Place, edit connection: Con
   proof keeping_what_is_wanted(@blocks, @received, block, @omitted())
   proof counting_one_more(@received, block)
   @received = proof_only(@received + [block.group()])
+
+  repeat = @seen.add(block, place)
+  fate = fate_of(block, repeat, @omitted_kinds)
+  if block.event is not none { connection.add_event(fate, repeat) }
   if edit @gap_check is some(check) and checked_id(block) is some(checked) {
-    finding = check.add(checked, place, is_replay: @originals.has(block))
+    finding = check.add(checked, place, is_replay: fate == :replayed)
     if finding is some(found) { connection.gap_findings.push((place.line, found)) }
   }
 
   if block.id is some(id) { @resume.id = id }
-  if block.event is not none { connection.event_count += 1 }
-  is_omitted = block.event is some(event) and @omitted_kinds.has(event.kind.bytes)
-  if event_id(block) is some(id) {
-    if @originals.get(block) is some(original) {
-      @blocks.push(Block { id, event: none })
-      connection.repeats.push(Repeat { kind: :replay, id, line: place.line, original })
-      return
-    }
-
-    // An omitted event is remembered too, since it may be replayed, or its ID reused.
-    @originals[block] = place
-    if @first_uses.get(id) is some(original) {
-      if not is_omitted {
-        connection.repeats.push(Repeat { kind: :reused_id, id, line: place.line, original })
-      }
-    } else {
-      @first_uses[id] = place
-    }
-  }
-
-  if is_omitted {
-    connection.omitted_count += 1
-    if block.id is some(id) { @blocks.push(Block { id, event: none }) }
-  } else {
+  if fate == :kept {
     @blocks.push(block)
+  } else if block.id is some(id) {
+    @blocks.push(Block { id, event: none })
   }
+}
+
+// What becomes of a block. One that has no event is always kept.
+type Fate = kept | replayed | omitted
+
+fn fate_of(block: Block, repeat: Repeat?, omitted_kinds: Set<List<u8>>) -> Fate {
+  if repeat?.kind is some(:replay) { return :replayed }
+  if block.event is some(event) and omitted_kinds.has(event.kind.bytes) { :omitted } else { :kept }
+}
+
+// An omitted event is only counted, even if it reuses an ID.
+fn Connection.add_event(edit self, fate: Fate, take repeat: Repeat?) {
+  @event_count += 1
+  if fate == :omitted {
+    @omitted_count += 1
+  } else if take repeat is some(found) {
+    @repeats.push(found)
+  }
+}
+
+// Where each event with an ID of its own first came, and where each such ID did. An omitted event
+// is here too, since it may be replayed, or its ID reused.
+type Seen { originals: Map<Block, Place> = Map(), first_uses: Map<Text, Place> = Map() }
+
+// Remembers a block's event, and returns what it repeats, if anything.
+fn Seen.add(edit self, block: Block, place: Place) -> Repeat? {
+  id = try event_id(block)
+  if @originals.get(block) is some(original) {
+    return Repeat { kind: :replay, id, line: place.line, original }
+  }
+
+  @originals[block] = place
+  if @first_uses.get(id) is some(original) {
+    return Repeat { kind: :reused_id, id, line: place.line, original }
+  }
+
+  @first_uses[id] = place
+  none
 }
 
 // Returns the ID by which a block's event can be known again. An inherited or empty one won't do.
@@ -217,6 +237,8 @@ spec fn is_identified(block: Block) -> Bool {
   block.event is not none and block.id is not none and block.id != ""
 }
 
+// This goes by what was received, because the counts and the gap check have to know a replay even
+// if its original was omitted.
 spec fn is_replay(live: [Group], block: Block) -> Bool {
   is_identified(block) and live.has(block.group())
 }
@@ -225,6 +247,9 @@ spec fn is_named(block: Block, omitted: [[u8]]) -> Bool {
   block.event is some(event) and omitted.has(event.kind.bytes)
 }
 
+// What a block adds to those that were kept `earlier`. Unlike `is_replay`, this needs no more than
+// those to know a replay. The only replays that they can't show are of omitted events, and those
+// have an omitted type too, so they're left out either way.
 spec fn as_kept(earlier: [Block], block: Block, omitted: [[u8]]) -> [Block] {
   is_left_out = is_named(block, omitted) or (is_identified(block) and earlier.has(block))
   if not is_left_out { return [block] }
