@@ -13,10 +13,10 @@ const first =
 const second =
   "id: 2\r\nevent: price\r\ndata: b\r\ndata: c\r\n\r\nid: 3\r\ndata: cut\r\n\r\ndata: cut\r\n\r\n"
 
-const clean =
+const joined_stream =
   "id: 1\ndata: a\n\nid: 2\nevent: price\ndata: b\ndata: c\n\nid: 3\ndata: cut\n\ndata: cut\n\n"
 
-const expected_report = """
+const joined_report = """
   Connection 1: "first"
     Should have requested no Last-Event-ID
     Received 2 events: 2 kept, 0 replayed
@@ -34,9 +34,37 @@ fn with_tool(scene: fn()) {
   scenarios.run(main, autostart: false, files: [("first", first), ("second", second)], scene)
 }
 
+// Writes the captures, each a name and its content, and runs the command on them in that order.
+// It has to give these outputs whether the stream is printed or saved, and the same stream without
+// --gaps.
+fn expect_stitched(
+  options: Str,
+  captures: [(Str, Text)],
+  stream: Str,
+  report: Str? = none,
+  exit_code: Int = 0,
+) {
+  for (name, content) in captures { write_file(name, content) }
+  arguments = "{options} {captures.map(((name, _)) => name).join(" ")}"
+
+  printed = run_command(arguments)
+  expect printed.exit_code == exit_code
+  expect printed.stdout == stream
+  if report is some(text) { expect printed.stderr == text }
+
+  expect run_command("--out clean.sse --report /dev/stdout {arguments}")
+    == CommandResult { exit_code, stdout: printed.stderr }
+  expect read_file("clean.sse") == stream
+
+  if options.contains("--gaps") {
+    expect run_command(arguments.replace("--gaps", "")).stdout == stream
+  }
+}
+
 test "two connections become one stream and a report" with scenarios {
   with_tool(() => {
-    expect run_command("first second") == CommandResult { stdout: clean, stderr: expected_report }
+    expect run_command("first second")
+      == CommandResult { stdout: joined_stream, stderr: joined_report }
   })
 }
 
@@ -73,8 +101,8 @@ test "a reader that goes away ends the tool with 141" with scenarios {
 test "the stream and the report can be saved" with scenarios {
   with_tool(() => {
     expect run_command("first second -o clean -r report") == CommandResult {}
-    expect read_file("clean") == clean
-    expect read_file("report") == expected_report
+    expect read_file("clean") == joined_stream
+    expect read_file("report") == joined_report
   })
 }
 
@@ -159,21 +187,20 @@ fn Sample.bytes(self) -> List<u8> {
 }
 
 // The types to omit. The pieces have the first two, and never the third.
-table Named | text: Str {
-  plain     | "message"
-  accented  | "é"
-  absent    | "pong"
+table EventKind | text: Str {
+  plain         | "message"
+  accented      | "é"
+  absent        | "pong"
 }
 
 fn omit_options(omitted: [Str]) -> Text { omitted.map(kind => " --omit {kind}").join("") }
 
 // Runs the command on these captures, and compares all that it writes with the models.
-fn expect_as_modeled(captures: [List<u8>], omitted: [Str] = []) {
-  names = List.filled_by(captures.size, at => "{at}")
-  expect_named_as_modeled(names.map(name => name[..]), captures, omitted)
-}
-
-fn expect_named_as_modeled(names: [Str], captures: [List<u8>], omitted: [Str] = []) {
+// Unless they're given names, the captures are numbered from 0.
+fn expect_as_modeled(captures: [List<u8>], omitted: [Str] = [], file_names: [Str]? = none) {
+  numbers = List.filled_by(captures.size, at => "{at}")
+  numbered = numbers.map(number => number[..])
+  names = file_names else numbered
   var live = Browser {}, arguments = omit_options(omitted)
   for at, bytes in captures {
     write_file(names[at], bytes)
@@ -246,10 +273,10 @@ test "the models agree on numbered events in any order" (steps: List<Step>) with
 
 test "the models agree whichever types are omitted" (
   steps: List<Step>,
-  one: Named,
-  more: List<Named>,
+  one: EventKind,
+  more: List<EventKind>,
 ) with scenarios {
-  omitted = ([one] + more).map(named => named.text)
+  omitted = ([one] + more).map(kind => kind.text)
   with_tool(() => expect_as_modeled(captures_of(steps), omitted))
 }
 
@@ -290,9 +317,9 @@ test "a clean stream can stand in for its captures in a run that omits the same 
   a: List<Step>,
   b: List<Step>,
   c: List<Step>,
-  named: Named,
+  kind: EventKind,
 ) with scenarios {
-  omit = omit_options([named.text])
+  omit = omit_options([kind.text])
   with_tool(() => {
     for (name, steps) in [("a", a), ("b", b), ("c", c)] {
       write_file(name, captures_of(steps).join([]))
@@ -311,15 +338,6 @@ test "a clean stream clears the ID of a capture before it, if its own captures d
     expect run.stdout == run_command("second reset").stdout
     expect run.stderr.ends_with("The next connection should request no Last-Event-ID\n")
   })
-}
-
-// Expects this exit code and report from --gaps, and the same stream as without it.
-fn expect_with_gaps(captures: [(Str, Str)], exit_code: u8, report: Str) {
-  for (name, content) in captures { write_file(name, content) }
-  names = captures.map(((name, _)) => name).join(" ")
-  expect run_command("--gaps --out clean.sse --report /dev/stdout {names}")
-    == CommandResult { exit_code, stdout: report }
-  expect read_file("clean.sse") == run_command(names).stdout
 }
 
 test "IDs that are skipped between connections are missing, and so is a cut-off event"
@@ -343,7 +361,8 @@ test "IDs that are skipped between connections are missing, and so is a cut-off 
 
     """
 
-  with_tool(() => expect_with_gaps([("a", a), ("b", b)], 1, listing))
+  stream = "id: 1\ndata: a\n\nid: 2\ndata: b\n\n" + b
+  with_tool(() => expect_stitched("--gaps", [("a", a), ("b", b)], stream, listing, exit_code: 1))
 }
 
 test "a late event fills its gap, and then the exit code is 0" with scenarios {
@@ -366,7 +385,8 @@ test "a late event fills its gap, and then the exit code is 0" with scenarios {
 
     """
 
-  with_tool(() => expect_with_gaps([("a", a), ("b", b)], 0, listing))
+  stream = a + "id: 3\ndata: c\n\nid: 5\ndata: e\n\n"
+  with_tool(() => expect_stitched("--gaps", [("a", a), ("b", b)], stream, listing))
 }
 
 test "late events split a gap, and the ID to request keeps its zeros" with scenarios {
@@ -391,7 +411,7 @@ test "late events split a gap, and the ID to request keeps its zeros" with scena
 
     """
 
-  with_tool(() => expect_with_gaps([("a", a), ("b", b)], 1, listing))
+  with_tool(() => expect_stitched("--gaps", [("a", a), ("b", b)], a + b, listing, exit_code: 1))
 }
 
 test "a restart leaves the old count's gap missing, with nothing to request" with scenarios {
@@ -417,7 +437,7 @@ test "a restart leaves the old count's gap missing, with nothing to request" wit
 
     """
 
-  with_tool(() => expect_with_gaps([("a", a), ("b", b)], 1, listing))
+  with_tool(() => expect_stitched("--gaps", [("a", a), ("b", b)], a + b, listing, exit_code: 1))
 }
 
 test "a replay can move a new count on" with scenarios {
@@ -442,7 +462,8 @@ test "a replay can move a new count on" with scenarios {
 
     """
 
-  with_tool(() => expect_with_gaps([("a", a), ("b", b)], 1, listing))
+  stream = a + "id: 3\ndata: c\n\nid: 4\ndata: d\n\nid: 8\ndata: h\n\n"
+  with_tool(() => expect_stitched("--gaps", [("a", a), ("b", b)], stream, listing, exit_code: 1))
 }
 
 test "only an event's own ID of up to 18 digits is checked" with scenarios {
@@ -461,7 +482,8 @@ test "only an event's own ID of up to 18 digits is checked" with scenarios {
 
     """
 
-  with_tool(() => expect_with_gaps([("a", a)], 1, listing))
+  stream = a.replace("id\n", "id:\n")
+  with_tool(() => expect_stitched("--gaps", [("a", a)], stream, listing, exit_code: 1))
 }
 
 test "a late event stays where it arrived, and only --gaps finds anything missing" with scenarios {
@@ -501,14 +523,6 @@ test "a failure keeps its exit code when IDs are missing" with scenarios {
   })
 }
 
-// Expects this stream and report from these arguments, whether the stream is printed or saved.
-fn expect_outputs(arguments: Str, stream: Str, report: Str) {
-  expect run_command(arguments) == CommandResult { stdout: stream, stderr: report }
-  expect run_command("--out clean.sse --report /dev/stdout {arguments}")
-    == CommandResult { stdout: report }
-  expect read_file("clean.sse") == stream
-}
-
 test "--omit leaves the pings out, and a replayed ping is still a replay" with scenarios {
   a = "id: 1\nevent: cpu\ndata: 40\n\nid: 2\nevent: ping\ndata: \{}\n\nid: 3\nevent: cpu\ndata: 41\n\n"
   b = "id: 2\nevent: ping\ndata: \{}\n\nid: 3\nevent: cpu\ndata: 41\n\n"
@@ -529,19 +543,7 @@ test "--omit leaves the pings out, and a replayed ping is still a replay" with s
 
     """
 
-  with_tool(() => {
-    write_file("a", a)
-    write_file("b", b)
-    expect_outputs("--omit ping a b", stream, listing)
-  })
-}
-
-// Returns the stream that these options make of one capture.
-fn stream_with(options: Str, sent: [u8]) -> Text {
-  write_file("a", sent)
-  run = run_command("{options} a")
-  expect run.exit_code == 0
-  run.stdout
+  with_tool(() => expect_stitched("--omit ping", [("a", a), ("b", b)], stream, listing))
 }
 
 test "a type has to match whole and exactly, and may be named twice" with scenarios {
@@ -549,22 +551,21 @@ test "a type has to match whole and exactly, and may be named twice" with scenar
     + "event: log\ndata: 4\n\nevent: log,debug\ndata: 5\n\nevent: debug\ndata: 6\n\ndata: ping\n\n"
   stream = "event: Ping\ndata: 2\n\nevent: ping2\ndata: 3\n\n"
     + "event: log\ndata: 4\n\nevent: debug\ndata: 6\n\ndata: ping\n\n"
-  with_tool(() => {
-    expect stream_with("--omit ping --omit log,debug --omit ping", a) == stream
-  })
+  with_tool(() => expect_stitched("--omit ping --omit log,debug --omit ping", [("a", a)], stream))
 }
 
 test "--omit message also matches an event that names no type" with scenarios {
   a = "data: a\r\n\r\nevent: message\r\ndata: b\r\n\r\n"
     + "event: message\r\nevent: cpu\r\ndata: c\r\ndata: d\r\n\r\nevent:\r\ndata: e\r\n\r\n"
-  with_tool(() => {
-    expect stream_with("--omit message", a) == "event: cpu\ndata: c\ndata: d\n\n"
-  })
+  stream = "event: cpu\ndata: c\ndata: d\n\n"
+  with_tool(() => expect_stitched("--omit message", [("a", a)], stream))
 }
 
 test "an omitted event gets no line of its own, and a cut-off one isn't counted" with scenarios {
   a =
     "id: 1\ndata: a\n\nid: 1\nevent: ping\ndata: \{}\n\nid: 1\ndata: b\n\nevent: ping\ndata: \{}\n"
+  b = "event: ping\ndata: \{}\n\n"
+  stream = "id: 1\ndata: a\n\nid: 1\ndata: b\n\n"
   listing = """
     Connection 1: "a"
       Should have requested no Last-Event-ID
@@ -579,11 +580,7 @@ test "an omitted event gets no line of its own, and a cut-off one isn't counted"
 
     """
 
-  with_tool(() => {
-    write_file("a", a)
-    write_file("b", "event: ping\ndata: \{}\n\n")
-    expect_outputs("--omit ping a b", "id: 1\ndata: a\n\nid: 1\ndata: b\n\n", listing)
-  })
+  with_tool(() => expect_stitched("--omit ping", [("a", a), ("b", b)], stream, listing))
 }
 
 test "the third count is there even if the type never comes" with scenarios {
@@ -596,10 +593,10 @@ test "the third count is there even if the type never comes" with scenarios {
 
     """
 
-  with_tool(() => {
-    write_file("a", "retry: 500\n\nid: 1\nevent: ping\ndata: \{}\n\n")
-    expect_outputs("--omit pong a", "id: 1\nevent: ping\ndata: \{}\n\n", listing)
-  })
+  stream = "id: 1\nevent: ping\ndata: \{}\n\n"
+  with_tool(
+    () => expect_stitched("--omit pong", [("a", "retry: 500\n\n{stream}")], stream, listing)
+  )
 }
 
 test "an empty type is a wrong command line" with scenarios {
@@ -620,18 +617,16 @@ test "an omitted event's ID stays where a kept event or the next connection need
     ("id: 2\nevent: ping\ndata\n\n", "id: 2\n\n"),
     ("id: 1\nevent: ping\ndata\n\ndata: b\n\n", "data: b\n\n"),
   )
-  with_tool(() => {
-    expect stream_with("--omit ping", "id: 1\ndata: a\n\n{sent}") == "id: 1\ndata: a\n\n{stream}"
-  })
+  start = "id: 1\ndata: a\n\n"
+  with_tool(() => expect_stitched("--omit ping", [("a", start + sent)], start + stream))
 }
 
 test "a type may have spaces, a dash or any other character" with scenarios {
   kind = each(" ping", "ping ", "-x", "a=b", "é", "\u{10feff}")
   argument = system.decode_file_name(kind)  // The simulated machine takes it escaped.
-  with_tool(() => {
-    expect stream_with("'--omit={argument}'", "event: {kind}\ndata: a\n\nevent: ping\ndata: b\n\n")
-      == "event: ping\ndata: b\n\n"
-  })
+  stream = "event: ping\ndata: b\n\n"
+  a = "event: {kind}\ndata: a\n\n" + stream
+  with_tool(() => expect_stitched("'--omit={argument}'", [("a", a)], stream))
 }
 
 test "--help describes --omit" with scenarios {
@@ -687,12 +682,12 @@ test "a run that saves to the next name in a series can be repeated" with scenar
   })
 }
 
-table Valued   | typed: Str | long: Str {
-  out          | "--out"    | "--out"
-  short_out    | "-o"       | "--out"
-  report       | "--report" | "--report"
-  short_report | "-r"       | "--report"
-  omit         | "--omit"   | "--omit"
+table ValuedOption | typed: Str | long: Str {
+  out              | "--out"    | "--out"
+  short_out        | "-o"       | "--out"
+  report           | "--report" | "--report"
+  short_report     | "-r"       | "--report"
+  omit             | "--omit"   | "--omit"
 }
 
 // What's in a series of names before and after the number.
@@ -711,7 +706,7 @@ fn Series.name_of(self, number: Int, width: Width) -> Text {
 
 // A later value for the same option would leave the first capture unread, though unharmed.
 test "no capture in a series is lost, whichever option's value is forgotten before a *" (
-  option: Valued,
+  option: ValuedOption,
   series: Series,
   numbers: List<u16>,
   width: Width,
@@ -728,7 +723,7 @@ test "no capture in a series is lost, whichever option's value is forgotten befo
   })
 }
 
-table Name     | text: Str {
+table FileName | text: Str {
   one          | "c1"
   padded_one   | "c01"
   two          | "c2"
@@ -742,18 +737,18 @@ type Entry = file | folder | missing
 
 // A capture that can't be read doesn't hide the refusal.
 test "a value is refused just when the model says so" (
-  option: Valued,
-  value: Name,
-  oldest: Name,
-  later: List<Name>,
+  option: ValuedOption,
+  value: FileName,
+  oldest: FileName,
+  later: List<FileName>,
   entries: [Entry; 7],
 ) with scenarios {
   captures = [oldest] + later
-  files = Name.all.filter(name => entries[Int(name)] == :file)
+  files = FileName.all.filter(name => entries[Int(name)] == :file)
   is_refused = files.has(value)
     and captures.any(name => files.has(name) and names_model.is_refused(value.text, name.text))
   with_tool(() => {
-    for name in Name.all {
+    for name in FileName.all {
       match entries[Int(name)] {
         :file => write_file(name.text, event(name.text))
         :folder => write_file("{name.text}/inside", "")
@@ -772,10 +767,10 @@ test "a value is refused just when the model says so" (
   })
 }
 
-// Gives each capture one event, and returns the command's operands.
-fn write_events(names: [Str], ids: [Int]) -> Text {
-  for at, name in names { write_file(name, event("{ids[at]}")) }
-  names.join(" ")
+// Returns captures with these names and one event each, and the stream that they make.
+fn one_event_each(names: [Str], ids: [Int]) -> (List<(Str, Text)>, Text) {
+  events = ids.map(id => event("{id}"))
+  (List.filled_by(names.size, at => (names[at], events[at])), events.join(""))
 }
 
 test "the first capture that may be out of order gets a warning, and stays where it is"
@@ -802,11 +797,9 @@ test "the first capture that may be out of order gets a warning, and stays where
 
     """
 
-  ids = [1, 10, 2, 20, 3]
-  with_tool(() => {
-    arguments = write_events(["1.sse", "10.sse", "2.sse", "20.sse", "3.sse"], ids)
-    expect_outputs(arguments, ids.map(id => event("{id}")).join(""), listing)
-  })
+  (captures, stream) =
+    one_event_each(["1.sse", "10.sse", "2.sse", "20.sse", "3.sse"], [1, 10, 2, 20, 3])
+  with_tool(() => expect_stitched("", captures, stream, listing))
 }
 
 test "the warning goes by the first number that differs, and leaves --gaps alone" with scenarios {
@@ -834,11 +827,8 @@ test "the warning goes by the first number that differs, and leaves --gaps alone
 
     """
 
-  with_tool(() => {
-    arguments = write_events(["d6-10", "d7-1", "d7-10", "d7-9"], [1, 2, 5, 3])
-    expect run_command("--gaps --out clean.sse --report /dev/stdout {arguments}")
-      == CommandResult { exit_code: 1, stdout: listing }
-  })
+  (captures, stream) = one_event_each(["d6-10", "d7-1", "d7-10", "d7-9"], [1, 2, 5, 3])
+  with_tool(() => expect_stitched("--gaps", captures, stream, listing, exit_code: 1))
 }
 
 test "a number has to be both lower and shorter to get a warning" with scenarios {
@@ -863,11 +853,8 @@ test "a number has to be both lower and shorter to get a warning" with scenarios
 
     """
 
-  ids = [1, 2, 3, 4, 5]
-  with_tool(() => {
-    arguments = write_events(["c63", "c62", "b7", "b008", "b9"], ids)
-    expect_outputs(arguments, ids.map(id => event("{id}")).join(""), listing)
-  })
+  (captures, stream) = one_event_each(["c63", "c62", "b7", "b008", "b9"], [1, 2, 3, 4, 5])
+  with_tool(() => expect_stitched("", captures, stream, listing))
 }
 
 test "there's a warning just when * has put a series in the wrong order" (
@@ -880,16 +867,20 @@ test "there's a warning just when * has put a series in the wrong order" (
     .sorted_by(number => series.name_of(number, width))
   names = order.map(number => series.name_of(number, width))
   with_tool(() => {
-    run = run_command(write_events(names.map(name => name[..]), order))
+    for at, name in names { write_file(name, event("{order[at]}")) }
+    run = run_command(names.join(" "))
     expect run.exit_code == 0 and run.stdout == order.map(id => event("{id}")).join("")
     expect run.stderr.count("may be out of order") == if order.is_sorted() { 0 } else { 1 }
   })
 }
 
-test "the models agree on captures with any names, in any order" (oldest: Name, later: List<Name>)
-    with scenarios {
+test "the models agree on captures with any names, in any order" (
+  oldest: FileName,
+  later: List<FileName>,
+) with scenarios {
   names = ([oldest] + later).map(name => name.text)
-  with_tool(() => expect_named_as_modeled(names, names.map(name => event(name).into_bytes())))
+  captures = names.map(name => event(name).into_bytes())
+  with_tool(() => expect_as_modeled(captures, file_names: names))
 }
 
 // README.md warns of this.
@@ -897,40 +888,32 @@ test "a file is one connection, so a cut-off event runs on into whatever was app
     with scenarios {
   (cut, next) = ("id: 3\ndata: cu", "id: 4\ndata: d\n\n")
   with_tool(() => {
-    expect stream_with("", cut + next) == "id: 3\ndata: cuid: 4\ndata: d\n\n"
-    write_file("cut", cut)
-    expect stream_with("cut", next) == next
+    expect_stitched("", [("a", cut + next)], "id: 3\ndata: cuid: 4\ndata: d\n\n")
+    expect_stitched("", [("cut", cut), ("a", next)], next)
   })
 }
 
 test "a replay is known whatever its line endings, and a byte-order mark is skipped"
     with scenarios {
-  with_tool(() => {
-    write_file("a", "\u{feff}id: 1\rdata: x\rdata\rdata:  y\r\rid: 2\rdata: cu")
-    write_file(
-      "b",
-      ": hello\r\n\r\ndata:x\r\ndata:\ndata:  y\rid:1\r\n\r\nid: 2\r\ndata: cut\r\n\r",
-    )
-    run = run_command("a b")
-    expect run.exit_code == 0
-    expect run.stdout == "id: 1\ndata: x\ndata:\ndata:  y\n\nid: 2\ndata: cut\n\n"
-  })
+  a = "\u{feff}id: 1\rdata: x\rdata\rdata:  y\r\rid: 2\rdata: cu"
+  b = ": hello\r\n\r\ndata:x\r\ndata:\ndata:  y\rid:1\r\n\r\nid: 2\r\ndata: cut\r\n\r"
+  stream = "id: 1\ndata: x\ndata:\ndata:  y\n\nid: 2\ndata: cut\n\n"
+  with_tool(() => expect_stitched("", [("a", a), ("b", b)], stream))
 }
 
 test "an event with no ID is kept in the middle of a replay, and inherits the replayed ID"
     with scenarios {
   b = "id: 1\ndata: a\n\ndata: +5\n\nid: 2\ndata: b\n\n"
   a = b + "id: 3\ndata: c\n\n"
-  with_tool(() => {
-    write_file("a", a)
-    write_file("b", b)
-    run = run_command("a b")
-    expect run.exit_code == 0 and run.stdout == a + "id: 1\n\ndata: +5\n\nid: 2\n\n"
-  })
+  stream = a + "id: 1\n\ndata: +5\n\nid: 2\n\n"
+  with_tool(() => expect_stitched("", [("a", a), ("b", b)], stream))
 }
 
 test "the ID and the delay are carried over an empty capture, until a later one changes them"
     with scenarios {
+  a = "retry: 250\n\nid: x\"y\\\ndata: a\n\n"
+  c = "id\n\nretry: 900\n: pi"
+  stream = "id: x\"y\\\ndata: a\n\nid:\n\n"
   listing = """
     Connection 1: "a"
       Should have requested no Last-Event-ID
@@ -946,12 +929,7 @@ test "the ID and the delay are carried over an empty capture, until a later one 
 
     """
 
-  with_tool(() => {
-    write_file("a", "retry: 250\n\nid: x\"y\\\ndata: a\n\n")
-    write_file("b", "")
-    write_file("c", "id\n\nretry: 900\n: pi")
-    expect_outputs("a b c", "id: x\"y\\\ndata: a\n\nid:\n\n", listing)
-  })
+  with_tool(() => expect_stitched("", [("a", a), ("b", ""), ("c", c)], stream, listing))
 }
 
 test "--gaps checks the omitted events too" with scenarios {
