@@ -1,4 +1,5 @@
-// These tests run the real main on a simulated machine.
+// These tests run the real main on a simulated machine. Those in main_*.tests do too, with the
+// two helpers here, and each of those files has one subject.
 import server/scenarios {
   CommandResult, check_all_or_nothing, check_concurrent, main_host, read_file, run_command,
   start_command, write_file,
@@ -59,106 +60,12 @@ pub fn expect_stitched(
   }
 }
 
+// Joining
+
 test "two connections become one stream and a report" with scenarios {
   with_tool(() => {
     expect run_command("first second")
       == CommandResult { stdout: joined_stream, stderr: joined_report }
-  })
-}
-
-test "a capture that can't be read stops the run before any output" with scenarios {
-  with_tool(() => {
-    expect run_command("first x")
-      == CommandResult { exit_code: 2, stderr: "stitch: \"x\": no such file or folder\n" }
-  })
-}
-
-test "at least one capture is needed" with scenarios {
-  with_tool(() => {
-    expect run_command("").exit_code == 2
-    expect run_command("--help").stdout.contains("CAPTURE")
-  })
-}
-
-test "a reader that goes away ends the tool with 141" with scenarios {
-  with_tool(() => {
-    process = start_command("first")
-    process.close_output()
-    expect process.wait_for_exit(1m) == 141
-  })
-}
-
-test "the stream and the report can be saved" with scenarios {
-  with_tool(() => {
-    expect run_command("first second -o clean -r report") == CommandResult {}
-    expect read_file("clean") == joined_stream
-    expect read_file("report") == joined_report
-  })
-}
-
-test "an output never replaces a capture or the other output" with scenarios {
-  (arguments, message) = each(
-    ("-o ./second", "the stream's file is one of the captures"),
-    ("-o new -r first", "the report's file is one of the captures"),
-    ("-o new -r ./new", "the stream and the report are the same file"),
-  )
-  with_tool(() => {
-    refusal = run_command("first second {arguments}")
-    expect refusal.exit_code == 2 and refusal.stderr.contains(message)
-    expect read_file("first") == first and read_file("second") == second
-    expect read_file("new") is none
-  })
-}
-
-test "an output that can't be written is an error" with scenarios {
-  option = each("-o", "-r")
-  with_tool(() => {
-    failure = run_command("first {option} missing/file")
-    expect failure.exit_code == 3
-    expect failure.stderr == "stitch: can't write \"missing/file\": no such file or folder\n"
-  })
-}
-
-test "a full disk is an error, and leaves the old output" with scenarios {
-  option = each("-o", "-r")
-  with_tool(() => {
-    write_file("saved", "old")
-    main_host().edit_disk(disk => { disk.free_bytes = 0 })
-    failure = run_command("first {option} saved")
-    expect failure.exit_code == 3
-    expect failure.stderr == "stitch: can't write \"saved\": the disk is full\n"
-    expect read_file("saved") == "old"
-  })
-}
-
-test "whatever fails, a saved stream is the old one or the new one" with scenarios {
-  with_tool(() => {
-    expect run_command("first -o clean").exit_code == 0
-    check_all_or_nothing("first second -o clean")
-  })
-}
-
-test "two runs that save the same file act as if one ran after the other" with scenarios {
-  with_tool(() => check_concurrent("first -o clean", "first second -o clean"))
-}
-
-test "a clean stream clears the ID of a capture before it, if its own captures did" with scenarios {
-  with_tool(() => {
-    write_file("reset", "id\n\ndata: z\n\n")
-    expect run_command("reset -o clean").exit_code == 0
-    run = run_command("second clean")
-    expect run.stdout == run_command("second reset").stdout
-    expect run.stderr.ends_with("The next connection should request no Last-Event-ID\n")
-  })
-}
-
-// README.md warns of this.
-test "a file is one connection, so a cut-off event runs on into whatever was appended"
-    with scenarios {
-  (cut, next) = ("id: 3\ndata: cu", "id: 4\ndata: d\n\n")
-  with_tool(() => {
-    expect_stitched("", [("a", cut + next)], "id: 3\ndata: cuid: 4\ndata: d\n\n")
-    expect_stitched("", [("cut", cut), ("a", next)], next)
   })
 }
 
@@ -199,6 +106,106 @@ test "the ID and the delay are carried over an empty capture, until a later one 
     """
 
   with_tool(() => expect_stitched("", [("a", a), ("b", ""), ("c", c)], stream, listing))
+}
+
+test "a clean stream clears the ID of a capture before it, if its own captures did" with scenarios {
+  with_tool(() => {
+    write_file("reset", "id\n\ndata: z\n\n")
+    expect run_command("reset -o clean").exit_code == 0
+    run = run_command("second clean")
+    expect run.stdout == run_command("second reset").stdout
+    expect run.stderr.ends_with("The next connection should request no Last-Event-ID\n")
+  })
+}
+
+// README.md warns of this.
+test "a file is one connection, so a cut-off event runs on into whatever was appended"
+    with scenarios {
+  (cut, next) = ("id: 3\ndata: cu", "id: 4\ndata: d\n\n")
+  with_tool(() => {
+    expect_stitched("", [("a", cut + next)], "id: 3\ndata: cuid: 4\ndata: d\n\n")
+    expect_stitched("", [("cut", cut), ("a", next)], next)
+  })
+}
+
+// Saving the outputs
+
+test "the stream and the report can be saved" with scenarios {
+  with_tool(() => {
+    expect run_command("first second -o clean -r report") == CommandResult {}
+    expect read_file("clean") == joined_stream
+    expect read_file("report") == joined_report
+  })
+}
+
+test "an output never replaces a capture or the other output" with scenarios {
+  (arguments, message) = each(
+    ("-o ./second", "the stream's file is one of the captures"),
+    ("-o new -r first", "the report's file is one of the captures"),
+    ("-o new -r ./new", "the stream and the report are the same file"),
+  )
+  with_tool(() => {
+    refusal = run_command("first second {arguments}")
+    expect refusal.exit_code == 2 and refusal.stderr.contains(message)
+    expect read_file("first") == first and read_file("second") == second
+    expect read_file("new") is none
+  })
+}
+
+test "whatever fails, a saved stream is the old one or the new one" with scenarios {
+  with_tool(() => {
+    expect run_command("first -o clean").exit_code == 0
+    check_all_or_nothing("first second -o clean")
+  })
+}
+
+test "two runs that save the same file act as if one ran after the other" with scenarios {
+  with_tool(() => check_concurrent("first -o clean", "first second -o clean"))
+}
+
+// Failures and their exit codes
+
+test "at least one capture is needed" with scenarios {
+  with_tool(() => {
+    expect run_command("").exit_code == 2
+    expect run_command("--help").stdout.contains("CAPTURE")
+  })
+}
+
+test "a capture that can't be read stops the run before any output" with scenarios {
+  with_tool(() => {
+    expect run_command("first x")
+      == CommandResult { exit_code: 2, stderr: "stitch: \"x\": no such file or folder\n" }
+  })
+}
+
+test "an output that can't be written is an error" with scenarios {
+  option = each("-o", "-r")
+  with_tool(() => {
+    failure = run_command("first {option} missing/file")
+    expect failure.exit_code == 3
+    expect failure.stderr == "stitch: can't write \"missing/file\": no such file or folder\n"
+  })
+}
+
+test "a full disk is an error, and leaves the old output" with scenarios {
+  option = each("-o", "-r")
+  with_tool(() => {
+    write_file("saved", "old")
+    main_host().edit_disk(disk => { disk.free_bytes = 0 })
+    failure = run_command("first {option} saved")
+    expect failure.exit_code == 3
+    expect failure.stderr == "stitch: can't write \"saved\": the disk is full\n"
+    expect read_file("saved") == "old"
+  })
+}
+
+test "a reader that goes away ends the tool with 141" with scenarios {
+  with_tool(() => {
+    process = start_command("first")
+    process.close_output()
+    expect process.wait_for_exit(1m) == 141
+  })
 }
 
 test "a run that fails leaves every file as it was" with scenarios {
