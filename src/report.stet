@@ -8,11 +8,13 @@ pub fn text(stitched: History, names: [Str]) -> Text {
   require names.size == stitched.connections.size
 
   is_omitting = not stitched.omitted_kinds.is_empty()
-  var report = ""
+  var report = "", total = Tally {}
   for at, connection in stitched.connections {
+    tally = Tally(connection)
+    total.add(tally)
     report.add("Connection {at + 1}: {quoted(names[at])}\n")
     report.add("  Should have requested {request(connection.resume)}\n")
-    report.add("  Received {tally(stitched.connections[at..at + 1], is_omitting)}\n")
+    report.add("  Received {tally.phrase(is_omitting)}\n")
     add_findings(edit report, connection)
     if connection.cut_off_line is some(line) {
       report.add("  Line {line}: cut off before its blank line, and not delivered\n")
@@ -20,9 +22,8 @@ pub fn text(stitched: History, names: [Str]) -> Text {
   }
 
   if order_warning(names) is some(warning) { report.add(warning) }
-  received = stitched.connections.sum(connection => connection.event_count)
-  report.add("In all, {tally(stitched.connections, is_omitting)}\n")
-  if stitched.gap_check is some(check) { report.add(gap_summary(check, received)) }
+  report.add("In all, {total.phrase(is_omitting)}\n")
+  if stitched.gap_check is some(check) { report.add(gap_summary(check, total.received)) }
   report.add("The next connection should request {request(stitched.resume)}\n")
   report
 }
@@ -48,20 +49,28 @@ fn request(resume: Resume) -> Text {
   if resume.retry_ms is some(delay) { "{header}, after {delay} ms" } else { header }
 }
 
-fn tally(connections: [Connection], is_omitting: Bool) -> Text {
-  counts(
-    connections.sum(connection => connection.event_count),
-    connections.sum(connection => connection.replay_count()),
-    if is_omitting { connections.sum(connection => connection.omitted_count) } else { none },
-  )
+// How many events were received, on one connection or on all, and how many of them were left out.
+data Tally { received: Int = 0, replayed: Int = 0, omitted: Int = 0 }
+
+fn Tally.new(connection: Connection) -> Tally {
+  Tally {
+    received: connection.event_count,
+    replayed: connection.replay_count(),
+    omitted: connection.omitted_count,
+  }
 }
 
-// `omitted` is none if no type was named.
-fn counts(received: Int, replayed: Int, omitted: Int? = none) -> Text {
-  noun = if received == 1 { "event" } else { "events" }
-  kept = received - replayed - (omitted else 0)
-  words = "{received} {noun}: {kept} kept, {replayed} replayed"
-  if omitted is some(count) { "{words}, {count} omitted" } else { words }
+fn Tally.add(edit self, other: Tally) {
+  @received += other.received
+  @replayed += other.replayed
+  @omitted += other.omitted
+}
+
+fn Tally.phrase(self, is_omitting: Bool) -> Text {
+  noun = if @received == 1 { "event" } else { "events" }
+  kept = @received - @replayed - @omitted
+  words = "{@received} {noun}: {kept} kept, {@replayed} replayed"
+  if is_omitting { "{words}, {@omitted} omitted" } else { words }
 }
 
 // Both lists are in line order. What the gap check found comes after an event's other finding.

@@ -132,5 +132,8 @@ test "every character that has to be escaped reads back exactly" {
   expect json.decode<Text>(quoted(id)) == id
 }
 
-expect counts(3000, 1000) == "3000 events: 2000 kept, 1000 replayed"
-expect counts(3000, 1000, 500) == "3000 events: 1500 kept, 1000 replayed, 500 omitted"
+expect Tally { received: 3000, replayed: 1000 }.phrase(is_omitting: false)
+  == "3000 events: 2000 kept, 1000 replayed"
+
+expect Tally { received: 3000, replayed: 1000, omitted: 500 }.phrase(is_omitting: true)
+  == "3000 events: 1500 kept, 1000 replayed, 500 omitted"
