@@ -14,23 +14,24 @@ pub data Place { connection: Int, line: Int }
 pub data Resume { id: Text = "", retry_ms: Text? = none }
 
 // An event with an ID that an earlier event had. Only a replay is discarded.
-pub data Repeat { kind: RepeatKind, id: Text, line: Int, original: Place }
+pub data Repeat { kind: RepeatKind, id: Text, original: Place }
 pub type RepeatKind = replay | reused_id
 
-// What the gap check found, and the line of the event.
-pub type GapFinding = (Int, gaps.Finding)
+// Something to report about the event at a line of a capture.
+pub data Finding { line: Int, kind: FindingKind }
+pub type FindingKind = repeat(Repeat) | gap(gaps.Finding) | cut_off
 
 // What happened on one connection.
 pub data Connection {
   resume: Resume,
   event_count: Int = 0,
-  omitted_count: Int = 0,  // A replay isn't among these, whatever its type.
-  repeats: List<Repeat> = [],
-  gap_findings: List<GapFinding> = [],
-  cut_off_line: Int?,
+  omitted_count: Int = 0,        // A replay isn't among these, whatever its type.
+  findings: List<Finding> = [],  // in line order
 }
 
-pub fn Connection.replay_count(self) -> Int { @repeats.count(repeat => repeat.kind == :replay) }
+pub fn Connection.replay_count(self) -> Int {
+  @findings.count(finding => finding.kind is :repeat(repeat) and repeat.kind == :replay)
+}
 
 // Whether it has counted each event that `after` adds to `before` just once: as a replay, as
 // omitted, or else as kept.
@@ -114,7 +115,7 @@ pub fn History.add_connection(edit self, capture: Capture) {
     == (old @connections).map(each => each.resume.id) + [last_id_in(old @blocks)]
   claim @resume.id == last_id_in(old @blocks + capture.blocks.map(numbered => numbered.block))
 
-  var connection = Connection { resume: @resume, cut_off_line: capture.cut_off_line }
+  var connection = Connection { resume: @resume }
 
   for at, numbered in capture.blocks {
     invariant @blocks == stitched(old @blocks, capture.blocks[..at], @omitted())
@@ -136,6 +137,7 @@ pub fn History.add_connection(edit self, capture: Capture) {
     @add_block(numbered.block, place, edit connection)
   }
 
+  if capture.cut_off_line is some(line) { connection.note(line, :cut_off) }
   if capture.retry_ms is not none { @resume.retry_ms = capture.retry_ms }
   @connections.push(connection)
 }
@@ -174,10 +176,10 @@ fn History.add_block(edit self, block: Block, place: Place, edit connection: Con
 
   repeat = @seen.add(block, place)
   fate = fate_of(block, repeat, @omitted_kinds)
-  if block.event is not none { connection.add_event(fate, repeat) }
+  if block.event is not none { connection.add_event(place.line, fate, repeat) }
   if edit @gap_check is some(check) and checked_id(block) is some(checked) {
     finding = check.add(checked, place, is_replay: fate == :replayed)
-    if finding is some(found) { connection.gap_findings.push((place.line, found)) }
+    if finding is some(found) { connection.note(place.line, :gap(found)) }
   }
 
   if block.id is some(id) { @resume.id = id }
@@ -197,13 +199,17 @@ fn fate_of(block: Block, repeat: Repeat?, omitted_kinds: Set<List<u8>>) -> Fate 
 }
 
 // An omitted event is only counted, even if it reuses an ID.
-fn Connection.add_event(edit self, fate: Fate, take repeat: Repeat?) {
+fn Connection.add_event(edit self, line: Int, fate: Fate, take repeat: Repeat?) {
   @event_count += 1
   if fate == :omitted {
     @omitted_count += 1
   } else if take repeat is some(found) {
-    @repeats.push(found)
+    @note(line, :repeat(found))
   }
+}
+
+fn Connection.note(edit self, line: Int, take kind: FindingKind) {
+  @findings.push(Finding { line, kind })
 }
 
 // Where each event with an ID of its own first came, and where each such ID did. An omitted event
@@ -213,14 +219,10 @@ type Seen { originals: Map<Block, Place> = Map(), first_uses: Map<Text, Place> =
 // Remembers a block's event, and returns what it repeats, if anything.
 fn Seen.add(edit self, block: Block, place: Place) -> Repeat? {
   id = try event_id(block)
-  if @originals.get(block) is some(original) {
-    return Repeat { kind: :replay, id, line: place.line, original }
-  }
+  if @originals.get(block) is some(original) { return Repeat { kind: :replay, id, original } }
 
   @originals[block] = place
-  if @first_uses.get(id) is some(original) {
-    return Repeat { kind: :reused_id, id, line: place.line, original }
-  }
+  if @first_uses.get(id) is some(original) { return Repeat { kind: :reused_id, id, original } }
 
   @first_uses[id] = place
   none

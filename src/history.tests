@@ -14,12 +14,16 @@ fn requested_ids(history: History) -> List<Text> {
   history.connections.map(connection => connection.resume.id) + [history.resume.id]
 }
 
+fn repeat_at(line: Int, kind: RepeatKind, id: Str, original: Place) -> Finding {
+  Finding { line, kind: :repeat(Repeat { kind, id, original }) }
+}
+
 test "a replay is discarded, and traced to its original" {
   history = joined(["id: 1\ndata: a\n\nid: 2\ndata: b\n\n", "id: 2\ndata: b\n\nid: 3\ndata: c\n\n"])
   expect kept_data(history) == ["a", "b", "c"]
   expect history.connections[1].event_count == 2
-  expect history.connections[1].repeats
-    == [Repeat { kind: :replay, id: "2", line: 1, original: Place { connection: 1, line: 4 } }]
+  expect history.connections[1].findings
+    == [repeat_at(1, :replay, "2", Place { connection: 1, line: 4 })]
 }
 
 test "a replay is known however it's spelled, even on the same connection" {
@@ -38,16 +42,16 @@ test "an event that only inherited an ID isn't the original of a later one" {
 test "an empty ID identifies nothing" {
   history = joined(["id\ndata: a\n\n", "id\ndata: a\n\n"])
   expect kept_data(history) == ["a", "a"]
-  expect history.connections[1].repeats == []
+  expect history.connections[1].findings == []
 }
 
 test "an old ID on another type or other data is kept, and can itself be replayed" {
   other = each("id: 1\ndata: b\n\n", "id: 1\nevent: e\ndata: a\n\n")
   history = joined(["id: 1\ndata: a\n\n", other, other])
   expect kept_data(history).size == 2
-  expect history.connections.flat_map(connection => connection.repeats) == [
-    Repeat { kind: :reused_id, id: "1", line: 1, original: Place { connection: 1, line: 1 } },
-    Repeat { kind: :replay, id: "1", line: 1, original: Place { connection: 2, line: 1 } },
+  expect history.connections.flat_map(connection => connection.findings) == [
+    repeat_at(1, :reused_id, "1", Place { connection: 1, line: 1 }),
+    repeat_at(1, :replay, "1", Place { connection: 2, line: 1 }),
   ]
 }
 
@@ -86,20 +90,20 @@ test "a replay of an omitted event is a replay, and isn't counted as omitted" {
   history = joined(["id: 1\ndata: a\n\n", "id: 1\ndata: a\n\n"], ["message"])
   expect kept_data(history) == []
   expect history.connections.map(connection => connection.omitted_count) == [1, 0]
-  expect history.connections[1].repeats
-    == [Repeat { kind: :replay, id: "1", line: 1, original: Place { connection: 1, line: 1 } }]
+  expect history.connections[1].findings
+    == [repeat_at(1, :replay, "1", Place { connection: 1, line: 1 })]
 }
 
 test "a reused ID is reported only on a kept event, but may be traced to an omitted one" {
   history =
     joined(["id: 1\ndata: a\n\nid: 1\ndata: b\n\nid: 1\nevent: e\ndata: c\n\n"], ["message"])
   expect kept_data(history) == ["c"]
-  expect history.connections[0].repeats
-    == [Repeat { kind: :reused_id, id: "1", line: 7, original: Place { connection: 1, line: 1 } }]
+  expect history.connections[0].findings
+    == [repeat_at(7, :reused_id, "1", Place { connection: 1, line: 1 })]
 }
 
 test "a group with no data, or a cut-off one, has no event to omit" {
   history = joined(["id: 1\nevent: ping\n\nid: 2\n\nevent: ping\ndata: a\n"], ["ping", "message"])
   expect history.connections[0].omitted_count == 0
-  expect history.connections[0].cut_off_line == 6
+  expect history.connections[0].findings == [Finding { line: 6, kind: :cut_off }]
 }

@@ -1,6 +1,6 @@
 // Says in words what each connection should have requested, and what it received.
-import ./gaps { Check, Finding, Gap }
-import ./history { Connection, History, Place, Repeat, Resume }
+import ./gaps { Check, Gap }
+import ./history { Connection, FindingKind, History, Place, Repeat, Resume }
 import ./names { is_suspect }
 
 // `names` has the name of each connection's capture.
@@ -15,9 +15,8 @@ pub fn text(stitched: History, names: [Str]) -> Text {
     report.add("Connection {at + 1}: {quoted(names[at])}\n")
     report.add("  Should have requested {request(connection.resume)}\n")
     report.add("  Received {tally.phrase(is_omitting)}\n")
-    add_findings(edit report, connection)
-    if connection.cut_off_line is some(line) {
-      report.add("  Line {line}: cut off before its blank line, and not delivered\n")
+    for finding in connection.findings {
+      report.add("  Line {finding.line}: {description(finding.kind)}\n")
     }
   }
 
@@ -73,19 +72,12 @@ fn Tally.phrase(self, is_omitting: Bool) -> Text {
   if is_omitting { "{words}, {@omitted} omitted" } else { words }
 }
 
-// Both lists are in line order. What the gap check found comes after an event's other finding.
-fn add_findings(edit report: Text, connection: Connection) {
-  var waiting = connection.gap_findings[..]
-  for repeat in connection.repeats {
-    while waiting.first() is some((line, finding)) and line < repeat.line {
-      report.add("  Line {line}: {gap_finding(finding)}\n")
-      waiting = waiting[1..]
-    }
-
-    report.add("  Line {repeat.line}: {repeat_finding(repeat)}\n")
+fn description(kind: FindingKind) -> Text {
+  match kind {
+    :repeat(repeat) => repeat_finding(repeat)
+    :gap(finding) => gap_finding(finding)
+    :cut_off => "cut off before its blank line, and not delivered"
   }
-
-  for (line, finding) in waiting { report.add("  Line {line}: {gap_finding(finding)}\n") }
 }
 
 fn repeat_finding(repeat: Repeat) -> Text {
@@ -96,7 +88,7 @@ fn repeat_finding(repeat: Repeat) -> Text {
   }
 }
 
-fn gap_finding(finding: Finding) -> Text {
+fn gap_finding(finding: gaps.Finding) -> Text {
   match finding {
     :skipped(gap) => "skipped {ids_in(gap)}"
     :came_late(number) => "ID {number} came late"
