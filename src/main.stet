@@ -88,24 +88,20 @@ fn main() -> u8 {
 
   options = cli.read<Options>("stitch") catch e { return cli.report(e) }
   standard_error = guard_standard_error(options)
-  stitch(options, standard_error) catch failure {
-    if standard_error == :open { failure.print() }
-    failure.exit_code()
-  }
-}
+  check_values(options) catch e { return Failure.refused(e).report(standard_error) }
 
-// Returns the exit code of a run that has written both outputs.
-fn stitch(options: Options, standard_error: StandardError) -> u8 {
-  check_values(options) catch e { fail Failure.refused(e) }
+  // The history belongs to main so that it's never freed, which would add a tenth to a run's time.
   stitched = read_history(options.captures, options.gaps, options.omitted_kinds()) catch e {
-    fail Failure.unreadable(e)
+    return Failure.unreadable(e).report(standard_error)
   }
 
   write_outputs(options, stitched, standard_error) catch e {
-    match e {
-      Clash(clash) => fail Failure.refused(cli.invalid("stitch", clash.message))
-      io.Error(reason) => fail Failure.unwritable(reason)
+    failure = match e {
+      Clash(clash) => Failure.refused(cli.invalid("stitch", clash.message))
+      io.Error(reason) => Failure.unwritable(reason)
     }
+
+    return failure.report(standard_error)
   }
 
   if stitched.has_missing_ids() { 1 } else { 0 }
@@ -121,10 +117,15 @@ fn Failure.exit_code(self) -> u8 {
   }
 }
 
-fn Failure.print(self) {
-  _ = match self {
-    :refused(reason) => cli.report(reason)
-    :unreadable(reason) => io.report(@exit_code(), "stitch: {reason}")
-    :unwritable(reason) => io.report(@exit_code(), "stitch: can't write {reason}")
+// Prints the failure if that's safe, and returns its exit code either way.
+fn Failure.report(self, standard_error: StandardError) -> u8 {
+  if standard_error == :open {
+    _ = match self {
+      :refused(reason) => cli.report(reason)
+      :unreadable(reason) => io.report(@exit_code(), "stitch: {reason}")
+      :unwritable(reason) => io.report(@exit_code(), "stitch: can't write {reason}")
+    }
   }
+
+  @exit_code()
 }
