@@ -4,10 +4,8 @@
 No capture may change, and the exit code has to be the same as when the error is printed elsewhere.
 """
 import itertools
-import os
-import subprocess
-import tempfile
-from pathlib import Path
+
+from folder import run_in_folder
 
 CAPTURES = {"a": "id: 1\ndata: a\n\nid: 2\ndata: cu", "b": "id: 2\ndata: b\n\n", "c1": "", "c2": ""}
 LINKS = {"soft": "a", "loop": "loop", "to-new": "new", "astray": "/missing/file"}
@@ -38,17 +36,8 @@ FAILURES = {
 
 def run(words):
     """Returns the exit code, what each capture then holds, and what the file `log` does."""
-    with tempfile.TemporaryDirectory(dir=".") as name:
-        folder = Path(name)
-        for capture, content in {**CAPTURES, "log": ""}.items():
-            (folder / capture).write_text(content)
-        for link, target in LINKS.items():
-            (folder / link).symlink_to(target)
-        os.link(folder / "a", folder / "hard")
-        command = f'"$PROGRAM" {words}'
-        done = subprocess.run(command, shell=True, cwd=folder, capture_output=True, timeout=50)
-        captures = {capture: (folder / capture).read_text() for capture in CAPTURES}
-        return done.returncode, captures, (folder / "log").read_text()
+    exit_code, files = run_in_folder(words, {**CAPTURES, "log": ""}, LINKS, {"hard": "a"})
+    return exit_code, {capture: files[capture] for capture in CAPTURES}, files["log"]
 
 
 def check(words, exit_code, log=""):

@@ -4,11 +4,9 @@
 A run has to deliver both outputs whole, or be refused, and in neither case write one to a capture.
 """
 import itertools
-import os
-import subprocess
-import tempfile
 from collections import namedtuple
-from pathlib import Path
+
+from folder import run_in_folder
 
 CAPTURE = "id: 1\ndata: a\n\nid: 2\ndata: cu"
 STREAM = "id: 1\ndata: a\n\n"
@@ -20,6 +18,9 @@ Connection 1: "capture"
 In all, 1 event: 1 kept, 0 replayed
 The next connection should request Last-Event-ID "1"
 """
+
+BEFORE = {"capture": CAPTURE, "old": "old\n"}
+LINKS = {"soft": "capture", "to-old": "old"}
 
 # Each name, and the file that it leads to.
 FILES = {
@@ -39,24 +40,13 @@ def routes(option, device, descriptor):
 
 
 def run(words):
-    """Returns the exit code, and what each file then holds."""
-    with tempfile.TemporaryDirectory(dir=".") as name:
-        folder = Path(name)
-        (folder / "capture").write_text(CAPTURE)
-        (folder / "old").write_text("old\n")
-        (folder / "soft").symlink_to("capture")
-        (folder / "to-old").symlink_to("old")
-        os.link(folder / "capture", folder / "hard")
-        command = f'"$PROGRAM" capture {words}'
-        done = subprocess.run(command, shell=True, cwd=folder, capture_output=True, timeout=50)
-        files = [folder / file for file in FILES.values()]
-        return done.returncode, {file.name: file.read_text() for file in files if file.exists()}
+    return run_in_folder(f"capture {words}", BEFORE, LINKS, {"hard": "capture"})
 
 
 def check(stream_route, stream_name, report_route, report_name):
     stream_file, report_file = FILES[stream_name], FILES[report_name]
     outputs = [(stream_route, stream_file, STREAM), (report_route, report_file, REPORT)]
-    expected = {"capture": CAPTURE, "old": "old\n"}
+    expected = dict(BEFORE)
     for route, file, _ in outputs:
         if route.shell:
             expected[file] = expected.get(file, "") if route.shell == ">>" else ""
@@ -95,7 +85,7 @@ for words in (
     "--out /dev/stderr 2> new",
     "--out /dev/stderr --report /dev/stdout > new 2> new",
 ):
-    assert run(words) == (0, {"capture": CAPTURE, "old": "old\n", "new": STREAM + REPORT}), words
+    assert run(words) == (0, {**BEFORE, "new": STREAM + REPORT}), words
 
 # A standard stream that carries neither output may go anywhere.
 assert run("--out new --report old >> capture 2> new") == (
