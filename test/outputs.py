@@ -19,8 +19,12 @@ In all, 1 event: 1 kept, 0 replayed
 The next connection should request Last-Event-ID "1"
 """
 
+STREAM_IS_CAPTURE = "stitch: the stream's file is one of the captures (see --help)\n"
+REPORT_IS_CAPTURE = "stitch: the report's file is one of the captures (see --help)\n"
+SAME_OUTPUTS = "stitch: the stream and the report are the same file (see --help)\n"
+
 BEFORE = {"capture": CAPTURE, "old": "old\n"}
-LINKS = {"soft": "capture", "to-old": "old"}
+LINKS = {"soft": "capture", "to-old": "old", "to-new": "new", "here": "."}
 
 # Each name, and the file that it leads to.
 FILES = {
@@ -39,8 +43,8 @@ def routes(option, device, descriptor):
             yield Route(f"{words} {descriptor}{shell} {{}}", shell)
 
 
-def run(words):
-    return run_in_folder(f"capture {words}", BEFORE, LINKS, {"hard": "capture"})
+def run(words, captures="capture"):
+    return run_in_folder(f"{captures} {words}", BEFORE, LINKS, {"hard": "capture"})
 
 
 def check(stream_route, stream_name, report_route, report_name):
@@ -53,17 +57,17 @@ def check(stream_route, stream_name, report_route, report_name):
 
     refusal = None
     if stream_file == "capture":
-        refusal = "the stream's file is one of the captures"
+        refusal = STREAM_IS_CAPTURE
     elif report_file == "capture":
-        refusal = "the report's file is one of the captures"
+        refusal = REPORT_IS_CAPTURE
     elif stream_file == report_file and not (stream_route.shell and report_route.shell):
-        refusal = "the stream and the report are the same file"
+        refusal = SAME_OUTPUTS
 
     if not refusal:
         for route, file, text in outputs:
             expected[file] = (expected[file] if route.shell else "") + text
     elif report_route.shell and report_file != "capture":
-        expected[report_file] += f"stitch: {refusal} (see --help)\n"
+        expected[report_file] += refusal
 
     words = f"{stream_route.words.format(stream_name)} {report_route.words.format(report_name)}"
     outcome = run(words)
@@ -91,3 +95,14 @@ for words in (
 assert run("--out new --report old >> capture 2> new") == (
     0, {"capture": CAPTURE, "old": REPORT, "new": STREAM}
 )
+
+# The link may be in the capture's name or the output's, and may lead to the folder.
+for link, (option, refusal) in itertools.product(
+    ("soft", "hard", "here/capture"), (("--out", STREAM_IS_CAPTURE), ("--report", REPORT_IS_CAPTURE))
+):
+    for captures, output in (("capture old", link), (f"old {link}", "capture")):
+        outcome = run(f"{option} {output} 2> log", captures)
+        assert outcome == (2, {**BEFORE, "log": refusal}), f"{captures} {option} {output}"
+
+# A link from the report to a new stream shows only once the stream is saved, and that stays.
+assert run("--out new --report to-new 2> log") == (2, {**BEFORE, "new": STREAM, "log": SAME_OUTPUTS})

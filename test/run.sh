@@ -1,5 +1,6 @@
 #!/bin/sh
 # Tries the built program, $PROGRAM, on real files and pipes. It runs in an empty folder.
+# An output that leads to a capture or to the other output is left to outputs.py.
 set -eu
 
 # Runs a command, saves what it prints in the files out and err, and checks its exit code.
@@ -41,30 +42,6 @@ expect_exit 0 "$PROGRAM" first second --out /dev/null --report /dev/null
 cat second | "$PROGRAM" first /dev/fd/3 --out /dev/fd/4 --report piped-report 3<&0 4>&1 | cat > piped
 diff expected piped
 expect_text piped-report 'In all, 3 events'
-
-cp first untouched
-ln -s first soft
-ln first hard
-ln -s . here
-for link in soft hard here/first; do
-  for option in --out --report; do
-    expect_exit 2 "$PROGRAM" first second "$option" "$link"
-    expect_text err 'is one of the captures'
-    expect_exit 2 "$PROGRAM" second "$link" "$option" first
-    expect_text err 'is one of the captures'
-    cmp first untouched
-  done
-done
-
-ln -s new dangling
-expect_exit 2 "$PROGRAM" first second --out new --report dangling
-expect_text err 'are the same file'
-diff expected new
-
-# The shell can also send an output to a capture, or to the other output's file.
-expect_exit 2 sh -c '"$PROGRAM" first second >> first'
-cmp first untouched
-expect_exit 2 sh -c '"$PROGRAM" first second --report both > both'
 
 # A value that looks like a capture is refused however it's given, even through a link.
 cp first c1
