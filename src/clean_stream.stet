@@ -7,8 +7,8 @@ import ./spelling { field_line, field_lines }
 import ./standard { Group, groups_in, lines_in }
 
 // An event that inherited its ID still inherits it here, or stitching this stream again could take
-// it for a replay. So an ID that came without an event, or on a replay, gets a block to itself
-// wherever the next event or the next connection depends on it.
+// it for a replay. So an ID that came without an event, on a replay or on an omitted event gets a
+// block to itself wherever the next event or the next connection depends on it.
 pub fn write<E>(blocks: [Block], add: fn([u8]) fails E) {
   var writer = Writer {}, text = ""
   for at, block in blocks {

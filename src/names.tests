@@ -53,6 +53,7 @@ test "the model agrees on every pair of short names" {
   for a in all {
     for b in all {
       expect is_earlier_in_series(a, b) == names_model.is_refused(a, b)
+      expect is_suspect(a, b) == names_model.is_suspect(a, b)
     }
   }
 }
