@@ -14,12 +14,12 @@ pub data Place { connection: Int, line: Int }
 pub data Resume { id: Text = "", retry_ms: Text? = none }
 
 // An event with an ID that an earlier event had. Only a replay is discarded.
-pub data Repeat { kind: RepeatKind, id: Text, original: Place }
+pub data Repeat { kind: RepeatKind, original: Place }
 pub type RepeatKind = replay | reused_id
 
 // Something to report about the event at a line of a capture.
 pub data Finding { line: Int, kind: FindingKind }
-pub type FindingKind = repeat(Repeat) | gap(gaps.Finding) | cut_off
+pub type FindingKind = repeat(id: Text, Repeat) | gap(gaps.Finding) | cut_off
 
 // What happened on one connection.
 pub data Connection {
@@ -30,7 +30,7 @@ pub data Connection {
 }
 
 pub fn Connection.replay_count(self) -> Int {
-  @findings.count(finding => finding.kind is :repeat(repeat) and repeat.kind == :replay)
+  @findings.count(finding => finding.kind is :repeat(_, repeat) and repeat.kind == :replay)
 }
 
 // Whether it has counted each event that `after` adds to `before` just once: as a replay, as
@@ -176,7 +176,8 @@ fn History.add_block(edit self, block: Block, place: Place, edit connection: Con
 
   repeat = @seen.add(block, place)
   fate = fate_of(block, repeat, @omitted_kinds)
-  if block.event is not none { connection.add_event(place.line, fate, repeat) }
+  prove (fate == :replayed) == is_replay(old @received, block)
+  connection.record(block, place.line, fate, repeat)
   if edit @gap_check is some(check) and checked_id(block) is some(checked) {
     finding = check.add(checked, place, is_replay: fate == :replayed)
     if finding is some(found) { connection.note(place.line, :gap(found)) }
@@ -199,12 +200,16 @@ fn fate_of(block: Block, repeat: Repeat?, omitted_kinds: Set<List<u8>>) -> Fate 
 }
 
 // An omitted event is only counted, even if it reuses an ID.
-fn Connection.add_event(edit self, line: Int, fate: Fate, take repeat: Repeat?) {
-  @event_count += 1
+fn Connection.record(edit self, block: Block, line: Int, fate: Fate, repeat: Repeat?) {
+  proved require if fate == :replayed { block.id is not none }
+  proved require (fate == :replayed) == (repeat?.kind is some(:replay))
+  claim @replay_count() == (old self).replay_count() + if fate == :replayed { 1 } else { 0 }
+
+  if block.event is not none { @event_count += 1 }
   if fate == :omitted {
     @omitted_count += 1
-  } else if take repeat is some(found) {
-    @note(line, :repeat(found))
+  } else if repeat is some(found) and block.id is some(id) {
+    @note(line, :repeat(id, found))
   }
 }
 
@@ -219,10 +224,10 @@ type Seen { originals: Map<Block, Place> = Map(), first_uses: Map<Text, Place> =
 // Remembers a block's event, and returns what it repeats, if anything.
 fn Seen.add(edit self, block: Block, place: Place) -> Repeat? {
   id = try event_id(block)
-  if @originals.get(block) is some(original) { return Repeat { kind: :replay, id, original } }
+  if @originals.get(block) is some(original) { return Repeat { kind: :replay, original } }
 
   @originals[block] = place
-  if @first_uses.get(id) is some(original) { return Repeat { kind: :reused_id, id, original } }
+  if @first_uses.get(id) is some(original) { return Repeat { kind: :reused_id, original } }
 
   @first_uses[id] = place
   none

@@ -15,7 +15,7 @@ fn requested_ids(history: History) -> List<Text> {
 }
 
 fn repeat_at(line: Int, kind: RepeatKind, id: Str, original: Place) -> Finding {
-  Finding { line, kind: :repeat(Repeat { kind, id, original }) }
+  Finding { line, kind: :repeat(id, Repeat { kind, original }) }
 }
 
 test "a replay is discarded, and traced to its original" {

@@ -74,17 +74,17 @@ fn Tally.phrase(self, is_omitting: Bool) -> Text {
 
 fn description(kind: FindingKind) -> Text {
   match kind {
-    :repeat(repeat) => repeat_finding(repeat)
+    :repeat(id, repeat) => repeat_finding(id, repeat)
     :gap(finding) => gap_finding(finding)
     :cut_off => "cut off before its blank line, and not delivered"
   }
 }
 
-fn repeat_finding(repeat: Repeat) -> Text {
+fn repeat_finding(id: Str, repeat: Repeat) -> Text {
   original = position(repeat.original)
   match repeat.kind {
-    :replay => "discarded ID {quoted(repeat.id)}, a replay of {original}"
-    :reused_id => "kept ID {quoted(repeat.id)}, which was on a different event at {original}"
+    :replay => "discarded ID {quoted(id)}, a replay of {original}"
+    :reused_id => "kept ID {quoted(id)}, which was on a different event at {original}"
   }
 }
 
