@@ -66,7 +66,8 @@ fn main() -> u8 {
 
   // `write_outputs` is told if closing standard error has cut the way to a file.
   claim before write_outputs(_, _, standard_error) {
-    every guard_standard_error(_) returned found { found == standard_error }
+    guard_standard_error returned _
+      and every guard_standard_error(_) returned found { found == standard_error }
   }
 
   claim read_history.calls.size <= 1 and write_outputs.calls.size <= 1
