@@ -1,19 +1,27 @@
 # stitch
 
-Joins the server-sent events from a series of dropped connections into one clean stream, and reports
-which events were replayed and which `Last-Event-ID` each reconnection should have requested.
-With `--gaps` it also reports which numbered events never arrived, and with `--omit` it leaves out
-the types of event that you don't want.
+A live dashboard that reads server-sent events may reconnect all day. Each time, an event can be cut
+off, and the server can send old ones again. `stitch` shows what the dashboard really received.
+
+You give it one *capture* per connection, which is the body of the response as `curl -N` saves it. It
+joins them into one *clean stream* without the replays, and writes a *report* of which events were
+replayed and which `Last-Event-ID` each reconnection should have requested. With `--omit` it leaves
+out the types of event that you don't want, and with `--gaps` it reports the numbered events that
+never arrived.
+
+Which events the clean stream has, which IDs to request and which numbers are missing are all proved.
+The report's text, and that the outputs reach their files, are only tested. The last three sections
+say just how far each goes.
 
 ## Running it
 
-Give it one file per connection, oldest first. Each holds the body of a response, as `curl -N` saves
-it. "Saving captures" has a loop that does that.
+Build it from the top of this project, and name the captures, oldest first.
 
     stet build -o tmp/stitch
     tmp/stitch examples/1.sse examples/2.sse --out tmp/clean.sse
 
-That saves the five events that the dashboard should have seen, and prints:
+That saves the five events that the dashboard should have seen in tmp/clean.sse, and prints this
+report.
 
     Connection 1: "examples/1.sse"
       Should have requested no Last-Event-ID
@@ -34,6 +42,10 @@ It's 2 for a wrong command line, a capture that can't be read or an output that'
 an output can't be written. If the reader of standard output goes away, as `| head` does, it's 141
 and there's no report.
 
+## What the clean stream keeps
+
+It has each event that got its closing blank line, in the order that they arrived, apart from replays.
+
 - **A replay** has an `id` line of its own that isn't empty, and the same ID, type and data as an
   earlier such event. An old ID on other content is kept, and reported.
 - **An event with no `id` line** inherits the last ID and never counts as a replay, even in the
@@ -42,8 +54,6 @@ and there's no report.
   A block with only an `id` appears where a later event, or the next connection, depends on that ID.
   So a clean stream can stand in for its captures anywhere in a later run, which writes the same
   stream. That run's report lacks their replays, cut-off events and retry delay.
-- **The history is held in memory.** A day at ten events a second (60 MB) takes about a second and
-  500 MB. Shorter events take more for their size, and the shortest over 30 times as much.
 
 ## Saving captures
 
@@ -63,6 +73,90 @@ they sort in order unless the clock is set back.
     done
 
 Then run `tmp/stitch captures/*.sse --out clean.sse`.
+
+## Leaving out pings, or any other type
+
+`--omit TYPE` leaves the events of that type out of the clean stream. Repeat it to omit several.
+
+    tmp/stitch --omit ping examples/*.sse --out tmp/clean.sse
+
+Each `Received` line and the `In all` line then end with a third count, even when it's 0. The examples
+have one ping, so this run's total is:
+
+    In all, 10 events: 8 kept, 1 replayed, 1 omitted
+
+TYPE has to match an event's whole type exactly, as a client sees it. So `ping` doesn't match `Ping`
+or `ping2`, a comma is just part of the name, and `message` also matches an event that names no
+type. Naming a type twice, or one that never comes, is fine. An empty TYPE is a wrong command line.
+
+- **A replay** is counted and reported as a replay, whatever its type. Any other delivered event of
+  a named type counts as omitted, and gets no `kept ID` line. A cut-off event is reported as usual,
+  and isn't counted.
+- **An omitted event's ID still counts.** It's requested if it was the last, and `--gaps` checks it.
+  If a kept event inherits it, or it's the last of all, the stream has it in a block with only an
+  `id`, which gives a client no event.
+- **A clean stream made with `--omit`** can stand in for its captures only in a run that omits those
+  types too. `--gaps` on such a stream takes the omitted numbers for missing ones.
+
+## Finding events that never arrived
+
+`--gaps` is for servers that number their events one by one.
+
+    tmp/stitch --gaps examples/*.sse --out tmp/clean.sse
+
+The third example has the IDs 4, 8, 5 and 9. So this run exits with 1, and its report ends:
+
+    Connection 3: "examples/3.sse"
+      Should have requested Last-Event-ID "3", after 3000 ms
+      Received 4 events: 4 kept, 0 replayed
+      Line 5: skipped IDs 5 to 7
+      Line 10: ID 5 came late
+    In all, 10 events: 9 kept, 1 replayed
+    Missing IDs 6 to 7, skipped at connection 3, line 5
+    Events checked: 8 of 10. IDs missing: 2
+    To recover, request Last-Event-ID "5"
+    The next connection should request Last-Event-ID "9", after 3000 ms
+
+`To recover` appears only if the last count has something missing. It gives the ID just below that
+count's lowest missing number, spelled as the count first received it. The clean stream is the same
+as without `--gaps`, so a late event stays where it arrived. A gap's width costs nothing, and a day
+with every other event late takes about two seconds.
+
+`--gaps` checks each delivered event, whether kept, replayed or omitted, whose own ID is 1 to 18
+ASCII digits, so `007` is number 7. Nothing else affects it.
+
+The first checked event begins a *count*, which carries across connections. For each later one, the
+first row that fits applies, and its words go among the connection's findings.
+
+| The event | What happens | The finding |
+|-|-|-|
+| Its number is at least the count's highest | It's the highest, and any between go missing | `skipped IDs 3 to 6` |
+| Its number is missing from this count | It no longer is | `ID 4 came late` |
+| It's a replay | Nothing | |
+| Any other | A new count begins, and what earlier ones were missing stays missing | `the count starts again at 1` |
+
+**What the captures can't show**
+- **A restart can't always be told from a late event.** If a server restarts at a number that's
+  missing, that passes for a late event and hides the loss. A restart at the highest number or above
+  isn't noticed, and nor is one for as long as its events look like replays.
+- **A late event can pass for a restart,** if it's below the count's first number. So can an old
+  event that's resent with other data. After IDs 5, 3 and 6, the new count lists 4 to 5 as missing,
+  although the old count had 5.
+- **A loss before a count's first event, or after its last, doesn't show.** So exit code 0 doesn't
+  mean that every event arrived, and it's also what you get if no event was checked.
+- **The check needs the original captures.** A clean stream lacks their replays, which can move a
+  count on or fill its gaps, so checking one can give a different answer.
+
+## Other limits
+
+- **The history is held in memory.** A day at ten events a second (60 MB) takes about a second and
+  500 MB. Shorter events take more for their size, and the shortest over 30 times as much.
+- **`*.sse` picks up an old clean stream as a capture.** After `stitch *.sse --out clean.sse`, a later
+  `stitch *.sse` reads `clean.sse` too. Its events with no ID come out twice, and the next connection
+  may be told to request an old ID. There's no warning, so keep the captures in a folder of their own.
+- **Ctrl-C during a save leaves a hidden partial copy,** such as `.clean.sse.….saving~`, which can be
+  as large as the output. The next save to that name removes it. The output itself is unharmed, since
+  it's replaced whole or not at all.
 
 ## Slips that it catches, and what it misses
 
@@ -95,73 +189,10 @@ captures, as in `stitch a b 2>> a`, no error is printed. The exit code is the sa
 only sign of a failure.
 - It misses a command line that can't be understood, such as one with an unknown option, whose error
   is printed wherever standard error leads. Likewise `--help` prints wherever standard output does.
-- It misses a capture that isn't named as one, such as `c1` in `stitch --out c* 2>> c1`, and one that
-  can't be looked up, as when the command may open almost no files.
+- It misses a capture that isn't named as one, so `stitch --out c* 2>> c1` adds its error to `c1`. It
+  also misses one that can't be looked up, as when the command may open almost no files.
 - The shell's `>` and `2>` empty their file before the command starts. So `stitch all new > all` is
   refused too late to save `all`, where `--out all` is refused in time.
-
-## Leaving out pings, or any other type
-
-`--omit TYPE` leaves the events of that type out of the clean stream. Repeat it to omit several.
-
-    tmp/stitch --omit ping --omit debug examples/1.sse examples/2.sse
-
-TYPE has to match an event's whole type exactly, as a client sees it. So `ping` doesn't match `Ping`
-or `ping2`, a comma is just part of the name, and `message` also matches an event that names no
-type. Naming a type twice, or one that never comes, is fine. An empty TYPE is a wrong command line.
-
-Each `Received` line and the `In all` line then end with a third count, even when it's 0:
-
-    Received 4 events: 2 kept, 1 replayed, 1 omitted
-
-- **A replay** is counted and reported as a replay, whatever its type. Any other delivered event of
-  a named type counts as omitted, and gets no `kept ID` line. A cut-off event is reported as usual,
-  and isn't counted.
-- **An omitted event's ID still counts.** It's requested if it was the last, and `--gaps` checks it.
-  If a kept event inherits it, or it's the last of all, the stream has it in a block with only an
-  `id`, which gives a client no event.
-- **A clean stream made with `--omit`** can stand in for its captures only in a run that omits those
-  types too. `--gaps` on such a stream takes the omitted numbers for missing ones.
-
-## Finding events that never arrived
-
-`--gaps` is for servers that number their events one by one. It checks each delivered event, whether
-kept, replayed or omitted, whose own ID is 1 to 18 ASCII digits, so `007` is number 7. Nothing else
-affects it.
-
-The first checked event begins a *count*, which carries across connections. For each later one, the
-first row that fits applies, and its words go among the connection's findings.
-
-| The event | What happens | The finding |
-|-|-|-|
-| Its number is at least the count's highest | It's the highest, and any between go missing | `skipped IDs 3 to 6` |
-| Its number is missing from this count | It no longer is | `ID 4 came late` |
-| It's a replay | Nothing | |
-| Any other | A new count begins, and what earlier ones were missing stays missing | `the count starts again at 1` |
-
-A summary goes between the report's last two lines. After IDs 008, 014, 009, 011 and 015, it's:
-
-    Missing ID 10, skipped at connection 1, line 4
-    Missing IDs 12 to 13, skipped at connection 1, line 4
-    Events checked: 5 of 5. IDs missing: 3
-    To recover, request Last-Event-ID "009"
-
-`To recover` appears only if the last count has something missing. It gives the ID just below that
-count's lowest missing number, spelled as the count first received it. The clean stream is the same
-as without `--gaps`, so a late event stays where it arrived. A gap's width costs nothing, and a day
-with every other event late takes about two seconds.
-
-**What the captures can't show**
-- **A restart can't always be told from a late event.** If a server restarts at a number that's
-  missing, that passes for a late event and hides the loss. A restart at the highest number or above
-  isn't noticed, and nor is one for as long as its events look like replays.
-- **A late event can pass for a restart,** if it's below the count's first number. So can an old
-  event that's resent with other data. After IDs 5, 3 and 6, the new count lists 4 to 5 as missing,
-  although the old count had 5.
-- **A loss before a count's first event, or after its last, doesn't show.** So exit code 0 doesn't
-  mean that every event arrived, and it's also what you get if no event was checked.
-- **The check needs the original captures.** A clean stream lacks their replays, which can move a
-  count on or fill its gaps, so checking one can give a different answer.
 
 ## What's proved
 
@@ -253,11 +284,14 @@ or standard error leads, and whether two names are one file or pipe, and only on
   the command line, a failed read, or the steps that check and write the outputs.
 - **That a clean stream can stand in for its captures.**
 
-The tests compare the stream with a separate model of a browser, and the whole report with a model
-of its own, on generated captures and on a sample that's cut at every byte. They also cut the power
-while the command saves, fill the disk, redirect the outputs in each way, and run a day of traffic
-through the built program. `--gaps` has a model of its own, and its days of traffic have late events
-in rising, falling and random order, the widest gap, and a restart after every other event.
-The models also check `--omit`, alone and with `--gaps`, and it has a day with a third of pings.
-The rules about names have a model too, which is compared on every pair of short names. Scripts send
-the outputs to named pipes by each route, and fail in each way with standard error on a capture.
+The tests are of three kinds, besides the plain examples.
+- **Slow models** of a browser, the report, `--gaps` and the rules about names share no code with the
+  program. It's compared with them on generated captures, with and without `--gaps` and `--omit`, on
+  a sample that's cut at every byte, and on every pair of short names.
+- **A simulated machine** runs the whole command, in src/main.tests and src/main_*.tests. It also
+  fills the disk, cuts the power during a save, and has two runs save at once.
+- **The scripts in test/** run the built program on real files, links, pipes and redirections, and on
+  whole days of traffic in the shapes that could make it slow.
+
+To check a change, run `stet prove --thorough` and then `stet test --thorough --scripts`. NOTES.md has
+the rules that it must keep.
