@@ -9,9 +9,9 @@ replayed and which `Last-Event-ID` each reconnection should have requested. With
 out the types of event that you don't want, and with `--gaps` it reports the numbered events that
 never arrived.
 
-Which events the clean stream has, which IDs to request and which numbers are missing are all proved.
-The report's text, and that the outputs reach their files, are only tested. The last three sections
-say just how far each goes.
+Which events the clean stream has, which IDs to request and which numbers count as missing are all
+proved. The report's text, and that the outputs reach their files, are only tested. The last three
+sections say just how far each goes.
 
 ## Running it
 
@@ -117,6 +117,7 @@ The third example has the IDs 4, 8, 5 and 9. So this run exits with 1, and its r
     To recover, request Last-Event-ID "5"
     The next connection should request Last-Event-ID "9", after 3000 ms
 
+The summary of what's missing goes between `In all` and the last line.
 `To recover` appears only if the last count has something missing. It gives the ID just below that
 count's lowest missing number, spelled as the count first received it. The clean stream is the same
 as without `--gaps`, so a late event stays where it arrived. A gap's width costs nothing, and a day
