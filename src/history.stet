@@ -158,6 +158,8 @@ fn History.add_block(edit self, block: Block, place: Place, edit connection: Con
   claim @blocks == old @blocks + as_kept(old @blocks, block, @omitted())
   claim connection.replay_count()
     == (old connection).replay_count() + if is_replay(old @received, block) { 1 } else { 0 }
+  claim connection.event_count - (old connection).event_count
+    == deliveries(@received).size - deliveries(old @received).size
   claim every start: List<Group> {
     if (old connection).has_counted(start, old @received, @omitted()) {
       connection.has_counted(start, @received, @omitted())
